@@ -1,0 +1,80 @@
+// The empty chart of an act, and the arithmetic of a throw.
+import ./props { Juggler, Prop }
+
+// A hand is one juggler's turn on one beat, which is one cell of the chart. Hands are numbered in
+// order of time: Ida's first is 0, Otto's first is 1, Ida's second is 2, and so on.
+pub type Hand = Int where 0 <= it
+
+pub fn hand_at(juggler: Juggler, beat: Int) -> Hand { beat * 2 + Int(juggler) }
+
+// Beats are counted from 0 here, and from 1 on the page.
+pub fn beat_of(hand: Hand) -> Int { hand / 2 }
+
+pub fn juggler_of(hand: Hand) -> Juggler {
+  if hand % 2 == 0 { :ida } else { :otto }
+}
+
+// How many beats pass before the object is thrown again.
+pub type Height = Int where 1 <= it <= 5
+
+pub data Throw { height: Height, is_pass: Bool = false }
+
+// A throw in its place on the chart.
+pub data Flight { from: Size, throw: Throw }
+
+// The hand that the object comes down in, which may be beyond the end of the chart.
+pub fn Flight.landing(self) -> Hand {
+  claim beat_of(result) == beat_of(@from) + @throw.height
+  claim (juggler_of(result) != juggler_of(@from)) == @throw.is_pass
+
+  thrower = juggler_of(@from)
+  catcher = if @throw.is_pass { thrower.partner() } else { thrower }
+  hand_at(catcher, beat_of(@from) + @throw.height)
+}
+
+// What a hand has to do.
+pub type Role =
+  | starts(Prop)    // It begins the act with one of the jugglers' own props, and throws it.
+  | receives(Prop)  // It catches what a spectator tosses in, and throws it.
+  | relays          // It catches a juggler's throw, and throws it on.
+  | keeps           // It catches a juggler's throw in the finale, and holds it for the bow.
+  | rests           // It neither catches nor throws.
+
+// The finale is whatever comes after the first `beats` beats. There's a role for every hand.
+pub data Act { beats: Size, highest: Height, roles: List<Role> }
+
+pub fn Act.hands(self) -> Size { @roles.size }
+
+// The prop that joins the act in this hand, if one does.
+pub fn Act.entering(self, hand: Hand) -> Prop? {
+  match try @roles.get(hand) {
+    :starts(prop) | :receives(prop) => prop
+    else => none
+  }
+}
+
+pub fn Act.must_throw(self, hand: Hand) -> Bool {
+  @roles.get(hand) is some(:starts(_) | :receives(_) | :relays)
+}
+
+// Whether the hand is waiting for a juggler's throw.
+pub fn Act.must_catch(self, hand: Hand) -> Bool { @roles.get(hand) is some(:relays | :keeps) }
+
+// Whether the throw may be written in that cell, wisely or not.
+pub fn Act.has_room_for(self, flight: Flight) -> Bool {
+  @must_throw(flight.from) and flight.throw.height <= @highest
+}
+
+pub data Entrance { prop: Prop, hand: Hand, is_tossed: Bool }
+
+// Every prop of the act, in the order that they join it.
+pub fn Act.entrances(self) -> List<Entrance> {
+  var found = List<Entrance>()
+  for hand, role in @roles {
+    if @entering(hand) is some(prop) {
+      found.push(Entrance { prop, hand, is_tossed: role is :receives(_) })
+    }
+  }
+
+  found
+}
