@@ -45,6 +45,8 @@ pub data Act { beats: Size, highest: Height, roles: List<Role> }
 
 pub fn Act.hands(self) -> Size { @roles.size }
 
+pub fn Act.is_finale(self, hand: Hand) -> Bool { beat_of(hand) >= @beats }
+
 // The prop that joins the act in this hand, if one does.
 pub fn Act.entering(self, hand: Hand) -> Prop? {
   match try @roles.get(hand) {

@@ -1,0 +1,90 @@
+// Clues about named objects.
+//
+// Every clue has one shape: it counts an object's throws of some kind. "The teapot never flew
+// higher than three" says that 0 of its throws were above 3. So the solver has one rule for them
+// all.
+import ./act { Act, Flight, Hand, Height, beat_of, juggler_of }
+import ./chart { Chart }
+import ./props { Juggler, Prop }
+import ./routes { flights_after, follow }
+
+pub type Kind =
+  | whatever
+  | crossing
+  | above(Height)
+  | below(Height)
+  | exactly(Height)
+  | thrown_by(Juggler)
+  | landing_on(beat: Int)
+  | landing_in(Hand)
+  | ending_with(Juggler)
+  | ending_from(Height)
+
+pub fn Kind.includes(self, act: Act, flight: Flight) -> Bool {
+  landing = flight.landing()
+  match self {
+    :whatever => true
+    :crossing => flight.throw.is_pass
+    :above(height) => flight.throw.height > height
+    :below(height) => flight.throw.height < height
+    :exactly(height) => flight.throw.height == height
+    :thrown_by(juggler) => juggler_of(flight.from) == juggler
+    :landing_on(beat) => beat_of(landing) == beat
+    :landing_in(hand) => landing == hand
+    :ending_with(juggler) => act.is_finale(landing) and juggler_of(landing) == juggler
+    :ending_from(height) => act.is_finale(landing) and flight.throw.height == height
+  }
+}
+
+pub data Clue { prop: Prop, kind: Kind, times: Int }
+
+// Whether the clue is true of an object that's followed from this hand.
+pub spec fn is_true_from(act: Act, chart: Chart, hand: Hand, clue: Clue) -> Bool {
+  flights_after(chart, hand).count(flight => clue.kind.includes(act, flight)) == clue.times
+}
+
+pub spec fn fits_clues(act: Act, chart: Chart, clues: [Clue]) -> Bool {
+  every clue in clues {
+    every hand in 0..act.hands() {
+      if act.entering(hand) == clue.prop { is_true_from(act, chart, hand, clue) }
+    }
+  }
+}
+
+pub fn tally(act: Act, kind: Kind, flights: [Flight]) -> Int {
+  flights.count(flight => kind.includes(act, flight))
+}
+
+pub fn are_all_true(act: Act, chart: Chart, clues: [Clue]) -> Bool {
+  claim result == fits_clues(act, chart, clues)
+
+  for clue in clues {
+    for hand in 0..act.hands() {
+      if act.entering(hand) != clue.prop { continue }
+      if tally(act, clue.kind, follow(chart, hand)) != clue.times { return false }
+    }
+  }
+
+  true
+}
+
+pub type Standing = open | kept | broken
+
+// How a clue stands on a chart that may be half filled, given its prop's throws so far. It's
+// broken as soon as those throws contradict it, but is kept only once the prop is in the finale.
+pub fn Clue.standing(self, act: Act, flights: [Flight]) -> Standing {
+  count = tally(act, @kind, flights)
+  last = flights.last() else return :open
+  if count > @times { return :broken }
+  if act.roles.get(last.landing()) == :keeps {
+    return if count == @times { :kept } else { :broken }
+  }
+
+  is_too_late = match @kind {
+    :landing_on(beat) => beat_of(last.landing()) >= beat
+    :landing_in(hand) => beat_of(last.landing()) >= beat_of(hand)
+    else => false
+  }
+
+  if count < @times and is_too_late { :broken } else { :open }
+}

@@ -1,0 +1,78 @@
+// Following one object through a chart, from throw to throw.
+import ./act { Act, Flight, Hand }
+import ./chart { Chart, flight_from, is_juggleable, lands_in }
+
+pub spec fn flights_after(chart: Chart, hand: Hand) -> [Flight] {
+  decreases max(0, chart.size - hand)
+
+  flight = flight_from(chart, hand) else return []
+  [flight] + flights_after(chart, flight.landing())
+}
+
+// The throws that carry an object on from this hand, as far as they've been written.
+pub fn follow(chart: Chart, start: Hand) -> List<Flight> {
+  claim result == flights_after(chart, start)
+
+  var flights = List<Flight>(), hand = start
+  loop {
+    invariant flights + flights_after(chart, hand) == flights_after(chart, start)
+
+    flight = flight_from(chart, hand) else return flights
+    flights.push(flight)
+    hand = flight.landing()
+  }
+}
+
+// Whether the object that's in `start` is ever in `hand`.
+pub spec fn visits(chart: Chart, start: Hand, hand: Hand) -> Bool {
+  decreases max(0, chart.size - start)
+
+  if start == hand { return true }
+  flight = flight_from(chart, start) else return false
+  visits(chart, flight.landing(), hand)
+}
+
+// No object vanishes: whatever is thrown ends the act in a hand that holds it for the bow.
+pub proof fn nothing_vanishes(act: Act, chart: Chart, start: Hand) {
+  require is_juggleable(act, chart) and act.must_throw(start)
+  decreases chart.size - start
+
+  claim flights_after(chart, start).last() is some(last) and act.roles.get(last.landing()) == :keeps
+
+  if flight_from(chart, start) is some(flight) and act.must_throw(flight.landing()) {
+    nothing_vanishes(act, chart, flight.landing())
+  }
+}
+
+// Two props are never in one hand on the same beat.
+pub proof fn props_never_meet(act: Act, chart: Chart, one: Hand, other: Hand, hand: Hand) {
+  require is_juggleable(act, chart) and one != other
+  require act.entering(one) is not none and act.entering(other) is not none
+  decreases hand
+
+  claim not (visits(chart, one, hand) and visits(chart, other, hand))
+
+  arrives_by_a_throw(chart, one, hand)
+  arrives_by_a_throw(chart, other, hand)
+  prove every from in 0..hand {
+    not (visits(chart, one, from) and visits(chart, other, from))
+  } by {
+    props_never_meet(act, chart, one, other, from)
+  }
+}
+
+proof fn arrives_by_a_throw(chart: Chart, start: Hand, hand: Hand) {
+  decreases max(0, chart.size - start)
+
+  claim if start != hand and visits(chart, start, hand) {
+    any from in 0..hand { visits(chart, start, from) and lands_in(chart, from, hand) }
+  }
+
+  if flight_from(chart, start) is some(flight) {
+    arrives_by_a_throw(chart, flight.landing(), hand)
+    prove visits(chart, start, start)
+    prove every from in 0..hand {
+      if visits(chart, flight.landing(), from) { visits(chart, start, from) }
+    }
+  }
+}
