@@ -62,6 +62,19 @@ pub fn Act.must_throw(self, hand: Hand) -> Bool {
 // Whether the hand is waiting for a juggler's throw.
 pub fn Act.must_catch(self, hand: Hand) -> Bool { @roles.get(hand) is some(:relays | :keeps) }
 
+// Every throw that the act allows, from the lowest to the highest.
+pub fn Act.throws(self) -> List<Throw> {
+  claim every throw: Throw { result.has(throw) == (throw.height <= @highest) }
+
+  var throws = List<Throw>()
+  for height in 1..=@highest {
+    throws.push(Throw { height })
+    throws.push(Throw { height, is_pass: true })
+  }
+
+  throws
+}
+
 // Whether the throw may be written in that cell, wisely or not.
 pub fn Act.has_room_for(self, flight: Flight) -> Bool {
   @must_throw(flight.from) and flight.throw.height <= @highest

@@ -7,7 +7,8 @@ pub type Chart = List<Throw?>
 pub fn blank(act: Act) -> Chart { List.filled(act.hands(), none) }
 
 pub fn flight_from(chart: Chart, from: Hand) -> Flight? {
-  Flight { from, throw: try try chart.get(from) }
+  some(some(throw)) = chart.get(from) else return none
+  Flight { from, throw }
 }
 
 pub fn lands_in(chart: Chart, from: Hand, hand: Hand) -> Bool {

@@ -90,15 +90,14 @@ fn clues_from(act: Act, clues: [Clue], entrance: Hand) -> List<Clue> {
 }
 
 // Fills in every throw that can be deduced.
-pub fn deduce(act: Act, clues: [Clue], start: Chart) -> Chart {
+pub fn deduce(act: Act, clues: [Clue], take partial: Chart) -> Chart {
   claim every full: Chart {
-    if is_solution(act, clues, full) and completes(full, start) { completes(full, result) }
+    if is_solution(act, clues, full) and completes(full, old partial) { completes(full, result) }
   }
 
-  var partial = start
   loop {
     invariant every full: Chart {
-      if is_solution(act, clues, full) and completes(full, start) { completes(full, partial) }
+      if is_solution(act, clues, full) and completes(full, old partial) { completes(full, partial) }
     }
 
     step = next_step(act, clues, partial) else return partial

@@ -26,6 +26,11 @@ pub fn options_for(act: Act, partial: Chart) -> Options {
 
   var options: Options = []
   for from, cell in partial {
+    invariant options.size == from
+    invariant every full: Chart {
+      if is_juggleable(act, full) and completes(full, partial) { allows(options, full[..from]) }
+    }
+
     options.push(if cell is some(throw) { [throw] } else { open_throws(act, partial, from) })
   }
 
@@ -33,17 +38,19 @@ pub fn options_for(act: Act, partial: Chart) -> Options {
 }
 
 fn open_throws(act: Act, partial: Chart, from: Size) -> List<Throw> {
-  var throws = List<Throw>()
-  if not act.must_throw(from) { return throws }
-  for height in 1..=act.highest {
-    for is_pass in [false, true] {
-      throw = Throw { height, is_pass }
-      landing = Flight { from, throw }.landing()
-      if act.must_catch(landing) and not chart.is_fed(partial, landing) { throws.push(throw) }
+  require from < partial.size and partial[from] is none
+
+  claim every full: Chart {
+    if is_juggleable(act, full) and completes(full, partial) and full[from] is some(throw) {
+      result.has(throw)
     }
   }
 
-  throws
+  if not act.must_throw(from) { return [] }
+  act.throws().filter(throw => {
+    landing = Flight { from, throw }.landing()
+    act.must_catch(landing) and not chart.is_fed(partial, landing)
+  })
 }
 
 pub fn without(options: Options, flight: Flight) -> Options {

@@ -1,0 +1,31 @@
+// A puzzle is an act, and clues that leave just one way to fill in its chart.
+import ./act { Act }
+import ./chart { Chart }
+import ./clues { Clue }
+import ./deduction { deduce, is_solution }
+
+pub type Puzzle {
+  pub readonly act: Act,
+  pub readonly clues: List<Clue>,
+  pub readonly solution: Chart,
+}
+  claim is_solution(@act, @clues, @solution)
+  claim every other: Chart {
+    if is_solution(@act, @clues, other) { other == @solution }
+  }
+
+// This is the only way to make a puzzle. It gives none unless the whole chart can be deduced.
+pub fn Puzzle.of(act: Act, given: [Clue]) -> Puzzle? {
+  solution = deduce(act, given, chart.blank(act))
+  if not chart.is_flawless(act, solution) or not clues.are_all_true(act, solution, given) {
+    return none
+  }
+
+  Puzzle { act, clues: given, solution }
+}
+
+pub fn Puzzle.is_solved_by(self, attempt: Chart) -> Bool {
+  claim result == is_solution(@act, @clues, attempt)
+
+  attempt == @solution
+}
