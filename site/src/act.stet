@@ -47,6 +47,14 @@ pub fn Act.hands(self) -> Size { @roles.size }
 
 pub fn Act.is_finale(self, hand: Hand) -> Bool { beat_of(hand) >= @beats }
 
+pub type Grip = right | left | head
+
+// Jugglers use their right and left hands by turns. By the third beat of a finale both may be full,
+// so what comes down then is balanced on the head.
+pub fn Act.grip_on(self, beat: Int) -> Grip {
+  if beat >= @beats + 2 { :head } else if beat % 2 == 0 { :right } else { :left }
+}
+
 // The prop that joins the act in this hand, if one does.
 pub fn Act.entering(self, hand: Hand) -> Prop? {
   match try @roles.get(hand) {

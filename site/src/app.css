@@ -1,0 +1,3 @@
+.theatre { max-width: 1360px; margin: 0 auto; padding: 0 16px 16px }
+.marquee { display: flex; align-items: center; gap: 16px; min-height: 56px }
+h1 { margin: 0; color: var(--gold); font-size: 1.45rem; font-style: italic }

@@ -1,0 +1,22 @@
+svg { position: absolute; inset: 0; width: 100%; height: 100%; pointer-events: none }
+
+/* The drawing is stretched to fit the chart, but its strokes mustn't be. */
+path { fill: none; stroke-linecap: round; vector-effect: non-scaling-stroke }
+
+.arc { stroke-width: 3.5px; animation: draw-arc 0.3s ease-out }
+.toss { stroke-width: 3px; stroke-dasharray: 0.1 6 }
+
+.tossed {
+  position: absolute;
+  width: 34px;
+  height: 34px;
+  translate: -50% -50%;
+  rotate: -14deg;
+  filter: drop-shadow(0 0 3px var(--paper));
+  pointer-events: none;
+}
+
+@keyframes draw-arc {
+  from { clip-path: inset(-50% 100% -50% 0) }
+  to { clip-path: inset(-50% 0 -50% 0) }
+}

@@ -1,0 +1,44 @@
+// The lines on the chart: an arc for each throw, and a dotted one for each spectator's toss.
+import ./act { Entrance, Flight }
+import ./chart
+import ./game
+import ./journeys
+import ./layout
+import ./prop_art { PropIcon }
+
+pub view Arcs() {
+  live tosses = game.act.entrances().filter(entrance => entrance.is_tossed)
+
+  <svg viewBox="0 0 100 100" preserveAspectRatio="none" aria-hidden="true">
+    for entrance in @tosses key entrance.hand { <Toss entrance={entrance}/> }
+    for flight in journeys.written_flights(game.throws) key flight { <Arc flight={flight}/> }
+  </svg>
+  for entrance in @tosses key entrance.hand {
+    start = layout.toss(game.act, entrance.hand).start
+    <span class="tossed" style.left="{start.x}%" style.top="{start.y}%">
+      <PropIcon prop={entrance.prop}/>
+    </span>
+  }
+}
+
+view Toss(entrance: Entrance) {
+  <path
+    class="toss"
+    class.collides={chart.is_fed(game.throws, entrance.hand)}
+    data-to={entrance.hand}
+    stroke={entrance.prop.color}
+    d={layout.toss(game.act, entrance.hand).svg()}
+  />
+}
+
+// An arc takes its prop's color once the throws before it show which prop that is.
+view Arc(flight: Flight) {
+  live prop = journeys.prop_in(game.all_journeys, flight.from)
+
+  <path
+    class="arc {chart.fate(game.act, game.throws, flight).name}"
+    data-from={flight.from}
+    stroke={@prop?.color else "#a2937f"}
+    d={layout.arc(game.act, flight).svg()}
+  />
+}

@@ -1,0 +1,55 @@
+// One cell of the chart, which is one juggler's hand on one beat.
+import ./act { Hand, juggler_of }
+import ./chart
+import ./game
+import ./journeys
+import ./layout
+import ./prop_art { PropIcon }
+import ./props { Prop }
+import ./wording
+
+pub view Cell(hand: Hand) {
+  live center = layout.center(game.act, hand)
+  live prop = journeys.prop_in(game.all_journeys, hand)
+  live is_waiting = game.act.must_catch(hand) and not chart.is_fed(game.throws, hand)
+
+  <div
+    class="cell"
+    class.waiting={@is_waiting}
+    data-hand={hand}
+    style.left="{@center.x}%"
+    style.top="{@center.y}%"
+    style.--prop={@prop?.color else "#8a7b68"}
+  >
+    if game.act.must_throw(hand) {
+      <ThrowingHand hand={hand} prop={@prop}/>
+    } else if game.act.must_catch(hand) {
+      <span class="keeper" role="img" aria-label="{wording.place(hand)} holds {held(@prop)}">
+        if @prop is some(prop) { <PropIcon prop={prop}/> }
+      </span>
+    } else {
+      <span class="rest" role="img" aria-label="{wording.place(hand)} rests">"rest"</span>
+    }
+  </div>
+}
+
+fn held(prop: Prop?) -> Text {
+  if prop is some(known) { "the {known.name}" } else { "something" }
+}
+
+view ThrowingHand(hand: Hand, prop: Prop?) {
+  live flight = chart.flight_from(game.throws, hand)
+  live written = @flight.map(flight => wording.notation(flight.throw))
+
+  <button
+    class="plain hand"
+    aria-label="{wording.place(hand)} throws {held(prop)}: {@written else "blank"}"
+  >
+    {@written else ""}
+  </button>
+
+  // A tossed prop is already drawn at the start of its toss.
+  if prop is some(known) and game.act.roles[hand] is not :receives(_) {
+    <span class="carried {juggler_of(hand).name}"><PropIcon prop={known}/></span>
+  }
+}

@@ -1,0 +1,54 @@
+// Where things are on the chart. Both x and y are percentages, so that it can stretch to any size.
+import ./act { Act, Flight, Hand, beat_of, juggler_of }
+import ./geometry { Curve, Point }
+
+const upper_row = 32.0
+const lower_row = 68.0
+
+pub fn columns(act: Act) -> Int { act.hands() / 2 }
+
+pub fn column_width(act: Act) -> F64 { 100.0 / F64(columns(act)) }
+
+pub fn x_at(act: Act, beat: F64) -> F64 { (beat + 0.5) * column_width(act) }
+
+pub fn center(act: Act, hand: Hand) -> Point {
+  Point {
+    x: x_at(act, F64(beat_of(hand))),
+    y: if juggler_of(hand) == :ida { upper_row } else { lower_row },
+  }
+}
+
+// Ida's own throws arch above her row, and Otto's below his, which leaves the middle for passes.
+fn outward(hand: Hand) -> F64 {
+  if juggler_of(hand) == :ida { -1.0 } else { 1.0 }
+}
+
+pub fn arc(act: Act, flight: Flight) -> Curve {
+  (start, end) = (center(act, flight.from), center(act, flight.landing()))
+  inset = (end.x - start.x) * 0.14
+  if flight.throw.is_pass {
+    // A pass leaves its row steeply, so that it misses the cells that it flies over.
+    dip = (end.y - start.y) * 0.46
+    return Curve {
+      start,
+      first_pull: start.moved(inset, dip),
+      last_pull: end.moved(-inset, -dip),
+      end,
+    }
+  }
+
+  rise = outward(flight.from) * (15.0 + 5.0 * F64(flight.throw.height))
+  Curve { start, first_pull: start.moved(inset, rise), last_pull: end.moved(-inset, rise), end }
+}
+
+// A spectator's toss comes in from the edge of the chart.
+pub fn toss(act: Act, hand: Hand) -> Curve {
+  end = center(act, hand)
+  (across, out) = (column_width(act), outward(hand))
+  Curve {
+    start: end.moved(-0.62 * across, 25.0 * out),
+    first_pull: end.moved(-0.2 * across, 28.0 * out),
+    last_pull: end.moved(0.0, 18.0 * out),
+    end,
+  }
+}
