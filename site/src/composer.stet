@@ -12,16 +12,24 @@ import ./routes
 
 const drafts = 4
 
-// Picks the draft with the fewest clues. The same seed always gives the same puzzle.
+// Picks the neatest of a few drafts. The same seed always gives the same puzzle.
 pub fn compose(venue: Venue, seed: Int) -> Puzzle {
   var rng = random.stream(seed, Int(venue))
   var best = draft(venue, edit rng)
   for _ in 1..drafts {
     other = draft(venue, edit rng)
-    if other.clues.size < best.clues.size { best = other }
+    if clutter(other) < clutter(best) { best = other }
   }
 
   best
+}
+
+// Few clues are good, so long as they mention what the audience threw.
+fn clutter(made: Puzzle) -> Int {
+  unmentioned = made.act.entrances().count(
+    entrance => entrance.is_tossed and not made.clues.any(clue => clue.prop == entrance.prop)
+  )
+  made.clues.size + 3 * unmentioned
 }
 
 fn draft(venue: Venue, edit rng: Rng) -> Puzzle {
