@@ -1,10 +1,13 @@
+import widgets/tooltips
 import ./board { Board }
+import ./pad { Commentary, Pad }
 
 view Page() {
-  <div class="theatre">
+  <div class="theatre light">
     <header class="marquee"><h1>"Whatever the Audience Throws"</h1></header>
     <main>
-      <section class="paper desk light" aria-label="Chart"><Board/></section>
+      <section class="paper desk" aria-label="Chart"><Board/><Commentary/><Pad/></section>
     </main>
+    <tooltips.Tooltips/>
   </div>
 }

@@ -20,3 +20,7 @@ path { fill: none; stroke-linecap: round; vector-effect: non-scaling-stroke }
   from { clip-path: inset(-50% 100% -50% 0) }
   to { clip-path: inset(-50% 0 -50% 0) }
 }
+
+.collides { stroke: var(--alarm); stroke-width: 5.5px; filter: drop-shadow(0 0 3px #ff9d2e) }
+.toss.collides { stroke-dasharray: none }
+.falls { stroke: var(--alarm); stroke-width: 2.5px; stroke-dasharray: 8 7 }

@@ -11,7 +11,7 @@ pub view Arcs() {
 
   <svg viewBox="0 0 100 100" preserveAspectRatio="none" aria-hidden="true">
     for entrance in @tosses key entrance.hand { <Toss entrance={entrance}/> }
-    for flight in journeys.written_flights(game.throws) key flight { <Arc flight={flight}/> }
+    for flight in chart.written_flights(game.throws) key flight { <Arc flight={flight}/> }
   </svg>
   for entrance in @tosses key entrance.hand {
     start = layout.toss(game.act, entrance.hand).start

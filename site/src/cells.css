@@ -22,3 +22,27 @@
 }
 
 .carried.otto { top: auto; bottom: -11px }
+
+.hand:hover { background: #fff2c4 }
+.hand[aria-current="true"] { background: #ffe28a; box-shadow: 0 0 0 2px var(--paper), 0 0 0 5px var(--ink) }
+.hand:focus-visible { outline: none }
+.hand.collides { border-color: var(--alarm); background: var(--alarm); color: #fff }
+.hand.falls { border-color: var(--alarm); color: var(--alarm) }
+
+/* A burst behind the hand where two things meet. */
+.crowded::before {
+  content: "";
+  position: absolute;
+  inset: -14px;
+  z-index: -1;
+  background: #ff9d2e;
+  clip-path: polygon(
+    50% 0, 59% 20%, 77% 7%, 76% 29%, 98% 29%, 83% 46%, 100% 61%, 79% 65%, 84% 88%, 63% 78%,
+    52% 100%, 42% 79%, 21% 91%, 23% 69%, 1% 66%, 17% 49%, 2% 31%, 24% 30%, 23% 7%, 42% 20%
+  );
+  animation: burst 0.25s ease-out;
+}
+
+@keyframes burst {
+  from { scale: 0.3 }
+}

@@ -12,10 +12,12 @@ pub view Cell(hand: Hand) {
   live center = layout.center(game.act, hand)
   live prop = journeys.prop_in(game.all_journeys, hand)
   live is_waiting = game.act.must_catch(hand) and not chart.is_fed(game.throws, hand)
+  live is_crowded = chart.is_crowded(game.act, game.throws, hand)
 
   <div
     class="cell"
     class.waiting={@is_waiting}
+    class.crowded={@is_crowded}
     data-hand={hand}
     style.left="{@center.x}%"
     style.top="{@center.y}%"
@@ -24,7 +26,11 @@ pub view Cell(hand: Hand) {
     if game.act.must_throw(hand) {
       <ThrowingHand hand={hand} prop={@prop}/>
     } else if game.act.must_catch(hand) {
-      <span class="keeper" role="img" aria-label="{wording.place(hand)} holds {held(@prop)}">
+      <span
+        class="keeper"
+        role="img"
+        aria-label="{wording.place(hand)} holds {wording.thing(@prop)}"
+      >
         if @prop is some(prop) { <PropIcon prop={prop}/> }
       </span>
     } else {
@@ -33,17 +39,20 @@ pub view Cell(hand: Hand) {
   </div>
 }
 
-fn held(prop: Prop?) -> Text {
-  if prop is some(known) { "the {known.name}" } else { "something" }
-}
-
 view ThrowingHand(hand: Hand, prop: Prop?) {
   live flight = chart.flight_from(game.throws, hand)
   live written = @flight.map(flight => wording.notation(flight.throw))
+  live fate = @flight.map(flight => chart.fate(game.act, game.throws, flight))
+  live is_selected = hand == game.selected and not game.is_solved
 
   <button
-    class="plain hand"
-    aria-label="{wording.place(hand)} throws {held(prop)}: {@written else "blank"}"
+    class="plain hand {@fate?.name else "blank"}"
+    id="hand-{hand}"
+    aria-current={@is_selected}
+    tabindex={if hand == game.selected { 0 } else { -1 }}
+    on.focus={game.select(hand)}
+    on.click={game.select(hand)}
+    aria-label="{wording.place(hand)} throws {wording.thing(prop)}: {@written else "blank"}"
   >
     {@written else ""}
   </button>

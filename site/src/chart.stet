@@ -11,6 +11,11 @@ pub fn flight_from(chart: Chart, from: Hand) -> Flight? {
   Flight { from, throw }
 }
 
+// Every throw that has been written, in order of time.
+pub fn written_flights(chart: Chart) -> List<Flight> {
+  List.filled_by(chart.size, hand => flight_from(chart, hand)).filter_map(flight => flight)
+}
+
 pub fn lands_in(chart: Chart, from: Hand, hand: Hand) -> Bool {
   flight_from(chart, from) is some(flight) and flight.landing() == hand
 }
@@ -74,6 +79,12 @@ pub fn is_fed(chart: Chart, hand: Hand) -> Bool {
   }
 
   false
+}
+
+// Whether a collision happens in this hand.
+pub fn is_crowded(act: Act, chart: Chart, hand: Hand) -> Bool {
+  written_flights(chart)
+    .any(flight => flight.landing() == hand and fate(act, chart, flight) == :collides)
 }
 
 // Whether the chart is full, and nothing in it goes wrong.

@@ -47,8 +47,3 @@ fn Journey.reaches(self, hand: Hand) -> Bool {
 pub fn prop_in(journeys: [Journey], hand: Hand) -> Prop? {
   journeys.first_where(journey => journey.reaches(hand))?.entrance.prop
 }
-
-// Every throw that has been written, in order of time.
-pub fn written_flights(throws: Chart) -> List<Flight> {
-  List.filled_by(throws.size, hand => chart.flight_from(throws, hand)).filter_map(flight => flight)
-}

@@ -1,6 +1,7 @@
 // Puts clues and throws into words.
 import ./act { Flight, Hand, Throw, beat_of, juggler_of }
 import ./clues { Clue }
+import ./props { Prop }
 
 // A throw as it's written in a cell, in the jugglers' own notation: "3", or "3p" for a pass.
 pub fn notation(throw: Throw) -> Text {
@@ -52,4 +53,15 @@ fn spelled(count: Int) -> Text {
 // This is for what can't happen more than once.
 fn happened(clue: Clue, what: Str) -> Text {
   if clue.times == 0 { "wasn’t {what}" } else { "was {what}" }
+}
+
+// Such as "a, b and c".
+pub fn listed(items: [Text]) -> Text {
+  if items.size < 2 { return items.join("") }
+  "{items[..items.size - 1].join(", ")} and {items[items.size - 1]}"
+}
+
+// A prop that may not be known yet.
+pub fn thing(prop: Prop?) -> Text {
+  if prop is some(known) { "the {known.name}" } else { "something" }
 }

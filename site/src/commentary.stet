@@ -1,0 +1,70 @@
+// The line under the chart, which says what's wrong, or else what the selected throw does.
+import ./act { Act, Flight, Hand, beat_of, juggler_of }
+import ./chart { Chart, fate }
+import ./journeys
+import ./puzzle { Puzzle }
+import ./wording { place, throw_name }
+
+pub type Tone = plain | trouble | triumph
+
+pub data Remark { tone: Tone, text: Text }
+
+pub fn remark(puzzle: Puzzle, throws: Chart, selected: Hand) -> Remark {
+  act = puzzle.act
+  if puzzle.is_solved_by(throws) {
+    return Remark {
+      tone: :triumph,
+      text: "Bravo! Nothing collides, nothing falls, and every clue is true.",
+    }
+  }
+
+  if worst_throw(act, throws, selected) is some(flight) {
+    return Remark { tone: :trouble, text: mishap(act, throws, flight) }
+  }
+
+  if chart.is_flawless(act, throws) {
+    return Remark {
+      tone: :trouble,
+      text: "That can be juggled, but it isn’t the act in the clues.",
+    }
+  }
+
+  Remark { tone: :plain, text: description(act, throws, selected) }
+}
+
+// The selected throw if it goes wrong, or else the earliest one that does.
+fn worst_throw(act: Act, throws: Chart, selected: Hand) -> Flight? {
+  chart.written_flights(throws)
+    .filter(flight => fate(act, throws, flight) != :caught)
+    .min_by(flight => (flight.from != selected, flight.from))
+}
+
+fn mishap(act: Act, throws: Chart, flight: Flight) -> Text {
+  landing = flight.landing()
+  if fate(act, throws, flight) == :collides { return collision(act, throws, landing) }
+  if landing >= act.hands() {
+    return "{throw_name(flight)} is still in the air when the curtain falls."
+  }
+
+  "{throw_name(flight)} hits the floor, because {juggler_of(landing).title} rests on beat {beat_of(landing) + 1}."
+}
+
+fn collision(act: Act, throws: Chart, hand: Hand) -> Text {
+  var culprits =
+    chart.written_flights(throws).filter(flight => flight.landing() == hand).map(throw_name)
+  match act.roles[hand] {
+    :starts(prop) => culprits.push("the {prop.name}")
+    :receives(prop) => culprits.push("the tossed {prop.name}")
+    else => {}
+  }
+
+  "Collision! {wording.listed(culprits)} {if culprits.size == 2 { "both" } else { "all" }} need {place(hand)}."
+}
+
+fn description(act: Act, throws: Chart, hand: Hand) -> Text {
+  thing = wording.thing(journeys.prop_in(journeys.all(act, throws), hand))
+  flight = chart.flight_from(throws, hand)
+    else return "{place(hand)} has {thing} to throw. Pick a number, or drag to where it lands."
+  verb = if flight.throw.is_pass { "passes" } else { "throws" }
+  "{place(hand)} {verb} {thing} to {place(flight.landing())}."
+}

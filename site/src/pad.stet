@@ -1,0 +1,62 @@
+// The controls under the chart.
+import icons { Icon }
+import ./commentary
+import ./game
+import ./wording
+
+pub view Commentary() {
+  live remark = commentary.remark(game.puzzle, game.throws, game.selected)
+
+  <p class="remark {@remark.tone.name}-remark" role="status">{@remark.text}</p>
+}
+
+pub view Pad() {
+  <div class="pad">
+    <div class="numbers">
+      <NumberRow label="Throw" is_pass={false}/>
+      <NumberRow label="Pass" is_pass={true}/>
+    </div>
+    <Tools/>
+  </div>
+}
+
+view NumberRow(label: Str, is_pass: Bool) {
+  <div class="number-row">
+    <span aria-hidden="true">{label}</span>
+    for throw in game.act.throws() if throw.is_pass == is_pass key throw.height {
+      <button
+        aria-label="{label} {throw.height}"
+        aria-pressed={game.selected_throw == throw}
+        disabled={game.is_solved}
+        on.click={game.write_selected(throw)}
+      >
+        {wording.notation(throw)}
+      </button>
+    }
+  </div>
+}
+
+view Tools() {
+  <div class="tools">
+    <Tool
+      label="Erase"
+      disabled={game.selected_throw is none or game.is_solved}
+      on.click={game.erase()}
+    >
+      <Icon name={icons.eraser}/>
+    </Tool>
+    <Tool label="Undo" disabled={not game.can_undo} on.click={game.undo_step()}>
+      <Icon name={icons.undo_2}/>
+    </Tool>
+    <Tool label="Redo" disabled={not game.can_redo} on.click={game.redo_step()}>
+      <Icon name={icons.redo_2}/>
+    </Tool>
+    <Tool label="Start over" disabled={game.is_blank} on.click={game.start_over()}>
+      <Icon name={icons.trash_2}/>
+    </Tool>
+  </div>
+}
+
+view Tool(label: Str, children: view(), ...button) {
+  <button class="ghost icon" aria-label={label} data-tip={label} ...>children()</button>
+}

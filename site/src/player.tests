@@ -1,0 +1,28 @@
+// Steps that the page tests share. Most of them play the first act, whose chart is this:
+//
+//   beat   1         2     3          4    | 5      6
+//   Ida    ring 1p   rest  2          2    | club   teapot
+//   Otto   club 2p   3     teapot 1p  rest | ring   rest
+import test_tabs { BrowserTab, css }
+
+// Hands are numbered down each column in turn, so Ida's are even and Otto's are odd.
+pub fn cell(hand: Int) -> Text { css("#hand-{hand}") }
+
+pub fn put(tab: BrowserTab, hand: Int, button: Str) {
+  tab.click(cell(hand))
+  tab.click(button)
+}
+
+// The cells that take a throw, in order of time.
+pub fn cells(tab: BrowserTab) -> List<Text> { tab.texts(css(".hand")) }
+
+pub fn remark(tab: BrowserTab) -> Text { tab.texts(css(".remark")).join("") }
+
+pub fn solve_first_act(tab: BrowserTab) {
+  put(tab, 0, "Pass 1")
+  put(tab, 1, "Pass 2")
+  put(tab, 3, "Throw 3")
+  put(tab, 4, "Throw 2")
+  put(tab, 5, "Pass 1")
+  put(tab, 6, "Throw 2")
+}
