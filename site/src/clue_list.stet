@@ -1,0 +1,56 @@
+// The clues, grouped by prop, each with how it stands on the player's chart.
+import icons { Icon }
+import ./act { Entrance }
+import ./clues { Clue, Standing }
+import ./game
+import ./journeys { Journey }
+import ./prop_art { PropIcon }
+import ./wording
+
+pub view ClueList() {
+  <div class="props">
+    for journey in game.all_journeys key journey.entrance.prop { <PropClues journey={journey}/> }
+  </div>
+}
+
+view PropClues(journey: Journey) {
+  live prop = journey.entrance.prop
+  live about_it = game.puzzle.clues.filter(clue => clue.prop == @prop)
+  live is_in_hand =
+    not game.is_solved and journeys.prop_in(game.all_journeys, game.selected) == @prop
+
+  <article class.in-hand={@is_in_hand} style.--prop={@prop.color}>
+    <span class="portrait"><PropIcon prop={@prop}/></span>
+    <h3>{@prop.title} " " <small>{origin(journey.entrance)}</small></h3>
+    <ul>
+      for clue in @about_it key clue { <ClueLine clue={clue} journey={journey}/> }
+    </ul>
+  </article>
+}
+
+fn origin(entrance: Entrance) -> Text {
+  "{if entrance.is_tossed { "tossed to" } else { "starts with" }} {wording.place(entrance.hand)}"
+}
+
+view ClueLine(clue: Clue, journey: Journey) {
+  live standing = clue.standing(game.act, journey.flights)
+  live so_far = clues.tally(game.act, clue.kind, journey.flights)
+
+  <li class={@standing.name}>
+    <Mark standing={@standing}/>
+    <span class="sentence">{wording.sentence(clue)}</span>
+    if @so_far > 0 and clue.times > 0 and @standing != :kept {
+      <small class="tally">"{@so_far} of {clue.times}"</small>
+    }
+  </li>
+}
+
+view Mark(standing: Standing) {
+  <span class="mark" role="img" aria-label={standing.name}>
+    match standing {
+      :open => <Icon name={icons.circle_dashed}/>
+      :kept => <Icon name={icons.check}/>
+      :broken => <Icon name={icons.x}/>
+    }
+  </span>
+}

@@ -1,0 +1,47 @@
+import test_tabs { css, open_tab }
+import ./player { cell, put, solve_first_act }
+
+with test_tabs
+
+test "each prop is listed with its clues" {
+  tab = open_tab("/")
+  expect tab.texts(css("h3")) == [
+    "Ring starts with Ida on beat 1",
+    "Club starts with Otto on beat 1",
+    "Teapot tossed to Otto on beat 3",
+  ]
+  expect tab.texts(css(".open .sentence")) == [
+    "The club never flew higher than 2.",
+    "The club was with Ida in the finale.",
+    "The teapot was thrown by Ida just once.",
+  ]
+}
+
+test "a clue is crossed as soon as it's broken, and ticked when its prop is home" {
+  tab = open_tab("/")
+  put(tab, 1, "Pass 3")
+  expect tab.texts(css(".broken .sentence")) == ["The club never flew higher than 2."]
+  tab.click("Pass 2")
+  expect tab.count(css("li.open")) == 3
+  put(tab, 4, "Pass 2")
+  expect tab.texts(css(".kept .sentence")) == ["The club never flew higher than 2."]
+  expect tab.texts(css(".broken .sentence")) == ["The club was with Ida in the finale."]
+  solve_first_act(tab)
+  expect tab.count(css("li.kept")) == 3
+}
+
+test "a clue shows its count so far" {
+  tab = open_tab("/")
+  put(tab, 5, "Pass 1")
+  expect tab.texts(css(".tally")) == []
+  put(tab, 6, "Throw 3")
+  expect tab.texts(css(".tally")) == ["1 of 1"]
+}
+
+test "the prop in the selected cell is picked out" {
+  tab = open_tab("/")
+  tab.click(cell(5))
+  expect tab.texts(css(".in-hand h3")) == ["Teapot tossed to Otto on beat 3"]
+  tab.click(cell(6))
+  expect tab.count(css(".in-hand")) == 0
+}
