@@ -23,6 +23,16 @@ pub fn select(hand: Hand) {
   if @act.must_throw(hand) { @selected = hand }
 }
 
+// Selects a cell and gives it the focus, which also scrolls it into view.
+pub fn go_to(hand: Hand) {
+  select(hand)
+  Window.focus("hand-{@selected}")
+}
+
+pub fn follow() {
+  if chart.flight_from(@throws, @selected) is some(flight) { go_to(flight.landing()) }
+}
+
 pub fn write(flight: Flight) {
   if @act.has_room_for(flight) { set_cell(flight.from, flight.throw) }
 }

@@ -1,6 +1,7 @@
 // Where things are on the chart. Both x and y are percentages, so that it can stretch to any size.
-import ./act { Act, Flight, Hand, beat_of, juggler_of }
+import ./act { Act, Flight, Hand, beat_of, hand_at, juggler_of }
 import ./geometry { Curve, Point }
+import ./props { Juggler }
 
 const upper_row = 32.0
 const lower_row = 68.0
@@ -51,4 +52,22 @@ pub fn toss(act: Act, hand: Hand) -> Curve {
     last_pull: end.moved(0.0, 18.0 * out),
     end,
   }
+}
+
+pub type Direction = left | right | up | down
+
+// The nearest cell that takes a throw in that direction, or the same one if there's none.
+pub fn neighbor(act: Act, from: Hand, direction: Direction) -> Hand {
+  row = match direction {
+    :left | :right => juggler_of(from)
+    :up => Juggler.ida
+    :down => Juggler.otto
+  }
+
+  List
+      .filled_by(act.beats, beat => hand_at(row, beat))
+      .filter(hand => act.must_throw(hand))
+      .filter(hand => (direction != :left or hand < from) and (direction != :right or hand > from))
+      .min_by(hand => (beat_of(hand) - beat_of(from)).abs())
+    else from
 }

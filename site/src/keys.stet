@@ -1,0 +1,44 @@
+// The keyboard.
+import widgets/shortcuts { Command }
+import ./act { Height, Throw }
+import ./game
+import ./layout { Direction }
+
+pub type Action = write(Height) | toggle_pass | erase | move(Direction) | follow | undo | redo
+
+pub live commands: List<Command<Action>> = [
+  Command { id: :toggle_pass, label: "Make it a pass, or not", keys: "p" },
+  Command { id: :erase, label: "Erase", keys: "backspace" },
+  Command { id: :follow, label: "Follow the throw", keys: "f" },
+  Command { id: :undo, label: "Undo", keys: "mod+z" },
+  Command { id: :redo, label: "Redo", keys: "mod+shift+z" },
+]
+
+// The help says these in a sentence, and doesn't list them.
+live plain_keys: List<Command<Action>> = [
+  Command { id: :write(1), label: "Throw a 1", keys: "1" },
+  Command { id: :write(2), label: "Throw a 2", keys: "2" },
+  Command { id: :write(3), label: "Throw a 3", keys: "3" },
+  Command { id: :write(4), label: "Throw a 4", keys: "4" },
+  Command { id: :write(5), label: "Throw a 5", keys: "5" },
+  Command { id: :erase, label: "Erase", keys: "delete" },
+  Command { id: :move(:left), label: "Move left", keys: "left" },
+  Command { id: :move(:right), label: "Move right", keys: "right" },
+  Command { id: :move(:up), label: "Move up", keys: "up" },
+  Command { id: :move(:down), label: "Move down", keys: "down" },
+]
+
+var listener = shortcuts.Listener()
+
+pub fn press(event: KeyEvent) {
+  chosen = @listener.press(event, @commands + @plain_keys) else return
+  match chosen {
+    :write(height) => game.write_selected(Throw { height })
+    :toggle_pass => game.toggle_pass()
+    :erase => game.erase()
+    :move(direction) => game.go_to(layout.neighbor(game.act, game.selected, direction))
+    :follow => game.follow()
+    :undo => game.undo_step()
+    :redo => game.redo_step()
+  }
+}
