@@ -24,3 +24,6 @@ path { fill: none; stroke-linecap: round; vector-effect: non-scaling-stroke }
 .collides { stroke: var(--alarm); stroke-width: 5.5px; filter: drop-shadow(0 0 3px #ff9d2e) }
 .toss.collides { stroke-dasharray: none }
 .falls { stroke: var(--alarm); stroke-width: 2.5px; stroke-dasharray: 8 7 }
+
+.sketch { stroke: var(--ink); stroke-width: 2.5px; stroke-dasharray: 5 6; opacity: 0.75 }
+.thread { stroke: var(--ink); stroke-width: 1.5px; opacity: 0.35 }

@@ -5,6 +5,7 @@ import ./game
 import ./journeys
 import ./layout
 import ./prop_art { PropIcon }
+import ./sketch
 
 pub view Arcs() {
   live tosses = game.act.entrances().filter(entrance => entrance.is_tossed)
@@ -12,12 +13,22 @@ pub view Arcs() {
   <svg viewBox="0 0 100 100" preserveAspectRatio="none" aria-hidden="true">
     for entrance in @tosses key entrance.hand { <Toss entrance={entrance}/> }
     for flight in chart.written_flights(game.throws) key flight { <Arc flight={flight}/> }
+    <Sketch/>
   </svg>
   for entrance in @tosses key entrance.hand {
     start = layout.toss(game.act, entrance.hand).start
     <span class="tossed" style.left="{start.x}%" style.top="{start.y}%">
       <PropIcon prop={entrance.prop}/>
     </span>
+  }
+}
+
+// A drag snaps to an arc when it's over a hand that's in reach, and is a loose thread otherwise.
+view Sketch() {
+  if sketch.flight is some(flight) {
+    <path class="sketch" d={layout.arc(game.act, flight).svg()}/>
+  } else if sketch.drag is some(drag) {
+    <path class="thread" d="M {layout.center(game.act, drag.from).svg()} L {drag.at.svg()}"/>
   }
 }
 

@@ -4,6 +4,7 @@ import ./cells { Cell }
 import ./game
 import ./layout
 import ./props { Juggler }
+import ./sketch
 
 pub view Board() {
   <div class="scroller" id="chart">
@@ -12,7 +13,14 @@ pub view Board() {
         for juggler in Juggler.all { <b class="name-{juggler.name}">{juggler.title}</b> }
       </div>
       <BeatNumbers/>
-      <div class="board" role="group" aria-label="Juggling chart">
+      <div
+        class="board"
+        role="group"
+        aria-label="Juggling chart"
+        on.pointermove={sketch.move(event)}
+        on.pointerup={sketch.let_go(event)}
+        on.pointercancel={sketch.cancel()}
+      >
         <div class="finale" style.left="{F64(game.act.beats) * layout.column_width(game.act)}%">
           <span>"Finale"</span>
         </div>

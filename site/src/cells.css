@@ -3,7 +3,7 @@
 .hand, .keeper, .rest { display: grid; place-items: center; width: 100%; height: 100%; padding: 0 }
 
 .hand, .keeper { border: 2.5px solid var(--prop); background: #fffdf6 }
-.hand { border-radius: 50%; color: var(--ink); font: 700 1.2rem/1 var(--font-heading); cursor: pointer }
+.hand { border-radius: 50%; color: var(--ink); font: 700 1.2rem/1 var(--font-heading); cursor: pointer; touch-action: none }
 .keeper { padding: 3px; border-radius: 10px }
 
 /* A hand that nothing has been thrown to yet. */
@@ -23,6 +23,7 @@
 
 .carried.otto { top: auto; bottom: -11px }
 
+.aimed-at > :first-child { scale: 1.14; background: #fff2c4 }
 .hand:hover { background: #fff2c4 }
 .hand[aria-current="true"] { background: #ffe28a; box-shadow: 0 0 0 2px var(--paper), 0 0 0 5px var(--ink) }
 .hand:focus-visible { outline: none }

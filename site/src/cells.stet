@@ -6,6 +6,7 @@ import ./journeys
 import ./layout
 import ./prop_art { PropIcon }
 import ./props { Prop }
+import ./sketch
 import ./wording
 
 pub view Cell(hand: Hand) {
@@ -17,6 +18,7 @@ pub view Cell(hand: Hand) {
   <div
     class="cell"
     class.waiting={@is_waiting}
+    class.aimed-at={sketch.flight?.landing() == hand}
     class.crowded={@is_crowded}
     data-hand={hand}
     style.left="{@center.x}%"
@@ -52,6 +54,8 @@ view ThrowingHand(hand: Hand, prop: Prop?) {
     tabindex={if hand == game.selected { 0 } else { -1 }}
     on.focus={game.select(hand)}
     on.click={game.select(hand)}
+    on.pointerdown={sketch.pick_up(hand, event)}
+    on.pointermove={}
     aria-label="{wording.place(hand)} throws {wording.thing(prop)}: {@written else "blank"}"
   >
     {@written else ""}

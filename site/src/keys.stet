@@ -3,6 +3,7 @@ import widgets/shortcuts { Command }
 import ./act { Height, Throw }
 import ./game
 import ./layout { Direction }
+import ./sketch
 
 pub type Action = write(Height) | toggle_pass | erase | move(Direction) | follow | undo | redo
 
@@ -31,6 +32,7 @@ live plain_keys: List<Command<Action>> = [
 var listener = shortcuts.Listener()
 
 pub fn press(event: KeyEvent) {
+  if event.key == "Escape" { sketch.cancel() }
   chosen = @listener.press(event, @commands + @plain_keys) else return
   match chosen {
     :write(height) => game.write_selected(Throw { height })

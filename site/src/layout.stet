@@ -1,5 +1,5 @@
 // Where things are on the chart. Both x and y are percentages, so that it can stretch to any size.
-import ./act { Act, Flight, Hand, beat_of, hand_at, juggler_of }
+import ./act { Act, Flight, Hand, Height, Throw, beat_of, hand_at, juggler_of }
 import ./geometry { Curve, Point }
 import ./props { Juggler }
 
@@ -70,4 +70,18 @@ pub fn neighbor(act: Act, from: Hand, direction: Direction) -> Hand {
       .filter(hand => (direction != :left or hand < from) and (direction != :right or hand > from))
       .min_by(hand => (beat_of(hand) - beat_of(from)).abs())
     else from
+}
+
+// The throw that lands in the cell at this point, if the act allows one that does.
+pub fn flight_toward(act: Act, from: Size, point: Point) -> Flight? {
+  if not (0.0 <= point.x < 100.0 and 0.0 <= point.y <= 100.0) { return none }
+  beat = try (point.x / column_width(act)).floor().to_int()
+  catcher = if point.y < 50.0 { Juggler.ida } else { Juggler.otto }
+  throw = Throw {
+    height: try Height.of(beat - beat_of(from)),
+    is_pass: catcher != juggler_of(from),
+  }
+
+  flight = Flight { from, throw }
+  if act.has_room_for(flight) { flight } else { none }
 }

@@ -2,6 +2,7 @@
 import icons { Icon }
 import ./commentary
 import ./game
+import ./sketch
 import ./wording
 
 pub view Commentary() {
@@ -28,7 +29,12 @@ view NumberRow(label: Str, is_pass: Bool) {
         aria-label="{label} {throw.height}"
         aria-pressed={game.selected_throw == throw}
         disabled={game.is_solved}
-        on.click={game.write_selected(throw)}
+        on.click={
+          game.write_selected(throw)
+          sketch.hover(none)
+        }
+        on.pointerenter={if not event.touch { sketch.hover(throw) }}
+        on.pointerleave={sketch.hover(none)}
       >
         {wording.notation(throw)}
       </button>

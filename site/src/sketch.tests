@@ -1,0 +1,68 @@
+import test_tabs { BrowserTab, css, open_blank_tab, open_tab }
+import ./player { cell, cells }
+
+with test_tabs
+
+fn spot(hand: Int) -> Text { css("[data-hand='{hand}']") }
+
+fn start_drag(tab: BrowserTab, from: Int, to: Int) {
+  tab.point_at(spot(from), 21.0, 21.0)
+  tab.pointer_down()
+  tab.point_at(spot(to), 21.0, 21.0)
+}
+
+test "dragging to a later hand writes the throw that lands there" {
+  tab = open_tab("/")
+  start_drag(tab, 1, 4)
+  expect tab.count(css(".sketch")) == 1 and tab.count(css(".aimed-at[data-hand='4']")) == 1
+  expect cells(tab) == ["", "", "", "", "", ""]
+  tab.pointer_up()
+  start_drag(tab, 3, 9)
+  tab.pointer_up()
+  expect cells(tab) == ["", "2p", "3", "", "", ""]
+  expect tab.count(css(".sketch, .thread")) == 0
+}
+
+test "a drag that goes backward, too far, or nowhere writes nothing" {
+  tab = open_tab("/")
+  for (from, to) in [(4, 1), (0, 8), (0, 1), (0, 0)] {
+    start_drag(tab, from, to)
+    expect tab.count(css(".thread")) == 1
+    tab.pointer_up()
+  }
+
+  expect cells(tab) == ["", "", "", "", "", ""]
+}
+
+test "a drag is abandoned by Escape, or by letting go off the chart" {
+  tab = open_tab("/")
+  start_drag(tab, 1, 4)
+  tab.press("escape")
+  tab.pointer_up()
+  start_drag(tab, 1, 5)
+  tab.point_at(spot(5), 21.0, 130.0)
+  tab.pointer_up()
+  expect cells(tab) == ["", "", "", "", "", ""]
+}
+
+test "a finger draws a throw, unless its touch is interrupted" {
+  tab = open_blank_tab()
+  tab.add_touch_screen()
+  tab.visit("/")
+  tab.finger_down(cell(0), 21.0, 21.0)
+  tab.finger_move(cell(3), 21.0, 21.0)
+  tab.cancel_touch()
+  expect cells(tab)[0] == "" and tab.count(css(".sketch, .thread")) == 0
+  tab.finger_down(cell(0), 21.0, 21.0)
+  tab.finger_move(cell(3), 21.0, 21.0)
+  tab.finger_up()
+  expect cells(tab)[0] == "1p"
+}
+
+test "resting the pointer on a number shows where it would land" {
+  tab = open_tab("/")
+  tab.hover("Pass 1")
+  expect tab.count(css(".aimed-at[data-hand='3']")) == 1 and cells(tab)[0] == ""
+  tab.hover("Undo")
+  expect tab.count(css(".aimed-at")) == 0
+}
