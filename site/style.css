@@ -29,3 +29,8 @@ body {
   color: var(--ink);
   box-shadow: 0 8px 24px #0006;
 }
+
+dialog { width: min(540px, 100vw - 24px); max-width: none; background: var(--paper); color: var(--ink) }
+dialog::backdrop { background: #12081699 }
+dialog > header { display: flex; align-items: center; justify-content: space-between }
+dialog h2 { margin: 0; color: var(--velvet); font-size: 1.5rem; font-style: italic }

@@ -1,4 +1,5 @@
 // The empty chart of an act, and the arithmetic of a throw.
+import json { Json }
 import ./props { Juggler, Prop }
 
 // A hand is one juggler's turn on one beat, which is one cell of the chart. Hands are numbered in
@@ -18,6 +19,7 @@ pub fn juggler_of(hand: Hand) -> Juggler {
 pub type Height = Int where 1 <= it <= 5
 
 pub data Throw { height: Height, is_pass: Bool = false }
+pub Throw is Json
 
 // A throw in its place on the chart.
 pub data Flight { from: Size, throw: Throw }

@@ -16,6 +16,11 @@ pub fn written_flights(chart: Chart) -> List<Flight> {
   List.filled_by(chart.size, hand => flight_from(chart, hand)).filter_map(flight => flight)
 }
 
+// Whether these throws could have been written on this act's chart.
+pub fn belongs_to(chart: Chart, act: Act) -> Bool {
+  chart.size == act.hands() and written_flights(chart).all(flight => act.has_room_for(flight))
+}
+
 pub fn lands_in(chart: Chart, from: Hand, hand: Hand) -> Bool {
   flight_from(chart, from) is some(flight) and flight.landing() == hand
 }

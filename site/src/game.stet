@@ -1,15 +1,32 @@
 // The puzzle that's being played, and the player's chart.
+import router
 import extra/undo
 import ./act { Flight, Hand, Throw }
+import ./billing { Billing }
 import ./chart { Chart }
 import ./composer
 import ./journeys
+import ./progress
 
-pub live puzzle = composer.compose(:street, 1)
+// This is read once, so that playing in another tab doesn't change the act in this one.
+var resumed = progress.last_played() else billing.opening
+
+pub live bill = billing.parse(router.query("act") else "") else @resumed
+pub live puzzle = composer.compose(@bill.venue, @bill.number)
 pub live act = @puzzle.act
 
-pub var throws: Chart = chart.blank(@act)
-pub var selected: Size = 0
+// What was saved may have been edited by hand.
+pub live throws: Chart = if progress.chart_of(@bill) is some(saved)
+    and chart.belongs_to(saved, @act) {
+  saved
+} else {
+  chart.blank(@act)
+}
+
+// Ida always has a throw on the first beat, so hand 0 is a safe one to fall back on.
+var chosen: Size = 0
+pub live selected: Size = if @act.must_throw(@chosen) { @chosen } else { 0 }
+
 var history = undo.History<Chart>.new()
 
 pub live all_journeys = journeys.all(@act, @throws)
@@ -19,8 +36,26 @@ pub live selected_throw: Throw? = @throws[@selected]
 pub live can_undo = @history.can_undo()
 pub live can_redo = @history.can_redo()
 
+task begin_act {
+  restart on @bill
+
+  @chosen = 0
+
+  // The address always names the act, so that it can be sent to a friend.
+  if router.query("act") != @bill.id() { router.replace("?act={@bill.id()}") }
+}
+
+// Undo mustn't bring back another act's chart, or wipe out what another tab has done.
+task forget_history {
+  restart on @bill, progress.outside_changes
+
+  @history.clear()
+}
+
+pub fn open(other: Billing) { router.push("?act={other.id()}") }
+
 pub fn select(hand: Hand) {
-  if @act.must_throw(hand) { @selected = hand }
+  if @act.must_throw(hand) { @chosen = hand }
 }
 
 // Selects a cell and gives it the focus, which also scrolls it into view.
@@ -60,15 +95,17 @@ pub fn start_over() { record(chart.blank(@act)) }
 fn record(changed: Chart) {
   if changed == @throws { return }
   @history.record(@throws)
-  @throws = changed
+  save(changed)
 }
 
 pub fn undo_step() {
-  var earlier = @throws
-  if @history.undo(edit earlier) { @throws = earlier }
+  var earlier = copy @throws
+  if @history.undo(edit earlier) { save(earlier) }
 }
 
 pub fn redo_step() {
-  var later = @throws
-  if @history.redo(edit later) { @throws = later }
+  var later = copy @throws
+  if @history.redo(edit later) { save(later) }
 }
+
+fn save(changed: Chart) { progress.save(@bill, changed, @puzzle.is_solved_by(changed)) }

@@ -31,6 +31,7 @@
 
 .number-row button:hover { background: #ffe28a }
 .number-row button[aria-pressed="true"] { border-color: var(--ink); background: var(--ink); color: var(--paper) }
+.next { height: 40px }
 .tools { display: flex; gap: 2px }
 
 @media (max-width: 600px) {

@@ -13,10 +13,17 @@ pub view Commentary() {
 
 pub view Pad() {
   <div class="pad">
-    <div class="numbers">
-      <NumberRow label="Throw" is_pass={false}/>
-      <NumberRow label="Pass" is_pass={true}/>
-    </div>
+    if game.is_solved {
+      <button class="primary next" on.click={game.open(game.bill.next())}>
+        "Next act"
+        <Icon name={icons.arrow_right}/>
+      </button>
+    } else {
+      <div class="numbers">
+        <NumberRow label="Throw" is_pass={false}/>
+        <NumberRow label="Pass" is_pass={true}/>
+      </div>
+    }
     <Tools/>
   </div>
 }
@@ -28,7 +35,6 @@ view NumberRow(label: Str, is_pass: Bool) {
       <button
         aria-label="{label} {throw.height}"
         aria-pressed={game.selected_throw == throw}
-        disabled={game.is_solved}
         on.click={
           game.write_selected(throw)
           sketch.hover(none)
