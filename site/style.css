@@ -22,6 +22,8 @@ body {
   color: var(--ink);
 }
 
+h1, h2, h3 { font-family: var(--font-heading) }
+
 .paper {
   min-width: 0;
   border-radius: 12px;

@@ -1,12 +1,12 @@
-.theatre { max-width: 1360px; margin: 0 auto; padding: 0 16px 14px }
+.theatre { max-width: 1360px; margin: 0 auto; padding: 0 16px 14px; background: none }
 
 .marquee { display: flex; align-items: center; gap: 4px; min-height: 52px }
 .marquee button { color: #f6e7c8 }
 .marquee button:hover { background: #ffffff1f; color: #fff }
 h1 { margin: 0 auto 0 0; color: var(--gold); font-size: 1.45rem; font-style: italic; line-height: 1.1 }
 
-main { display: grid; grid-template: "desk playbill" / minmax(0, 1fr) 372px; gap: 12px }
-.desk { grid-area: desk; overflow: hidden }
+main { display: grid; grid-template: "stage playbill" auto "desk playbill" 1fr / minmax(0, 1fr) 372px; gap: 12px }
+.desk { grid-area: desk; align-self: start; overflow: hidden }
 .playbill { grid-area: playbill; padding: 10px }
 
 hgroup { margin: 0 8px 6px; padding-bottom: 6px; border-bottom: 3px double #cfae5f; text-align: center }
@@ -14,7 +14,7 @@ hgroup p { margin: 0; color: var(--faded); font-size: 0.72rem; letter-spacing: 0
 h2 { margin: 0; color: var(--velvet); font-size: 1.45rem; font-style: italic }
 
 @media (max-width: 1050px) {
-  main { grid-template: "desk" "playbill" / minmax(0, 1fr) }
+  main { grid-template: "stage" "desk" "playbill" / minmax(0, 1fr) }
 }
 
 @media (max-width: 600px) {

@@ -7,6 +7,7 @@ import ./game
 import ./keys
 import ./pad { Commentary, Pad }
 import ./programme { Programme }
+import ./stage { Stage }
 
 // The page works from any folder of a site.
 const config = site.Config { base: "./" }
@@ -16,6 +17,7 @@ view Page() {
   <div class="theatre light" on.keydown={keys.press(event)}>
     <Marquee/>
     <main>
+      <Stage/>
       <section class="paper desk" aria-label="Chart">
         <Board key={game.bill}/><Commentary/><Pad/>
       </section>

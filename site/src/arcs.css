@@ -21,7 +21,7 @@ path { fill: none; stroke-linecap: round; vector-effect: non-scaling-stroke }
   to { clip-path: inset(-50% 0 -50% 0) }
 }
 
-.collides { stroke: var(--alarm); stroke-width: 5.5px; filter: drop-shadow(0 0 3px #ff9d2e) }
+.collides { stroke: var(--alarm); stroke-width: 5.5px }
 .toss.collides { stroke-dasharray: none }
 .falls { stroke: var(--alarm); stroke-width: 2.5px; stroke-dasharray: 8 7 }
 

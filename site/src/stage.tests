@@ -1,0 +1,74 @@
+import test_tabs { BrowserTab, css, open_tab, wait }
+import ./player { put, solve_first_act }
+
+with test_tabs
+
+fn mood(tab: BrowserTab) -> Text? { tab.attribute(css(".stage"), "data-mood") }
+
+fn is_at(tab: BrowserTab, prop: Str, place: Str) -> Bool {
+  (tab.attribute(css(".stage [data-prop={prop}]"), "transform") else "").starts_with(
+    "translate({place})"
+  )
+}
+
+test "before the act, the jugglers hold their props and a spectator holds the teapot" {
+  tab = open_tab("/")
+  expect is_at(tab, "ring", "-166.0 185.0") and is_at(tab, "club", "58.0 185.0")
+  expect is_at(tab, "teapot", "0.0 266.0")
+}
+
+test "solving the chart starts the act, which ends with each prop where the chart says" {
+  tab = open_tab("/")
+  solve_first_act(tab)
+  expect tab.is_visible("Stop") and mood(tab) == "ready"
+  wait(7s)
+  expect tab.is_visible("Watch the act") and mood(tab) == "beaming"
+
+  // Ida stands at -112 and Otto at 112, and a raised hand is 58 to the side.
+  expect is_at(tab, "club", "-170.0 137.0") and is_at(tab, "teapot", "-54.0 137.0")
+  expect is_at(tab, "ring", "54.0 137.0")
+}
+
+test "an act that was solved before waits to be asked" {
+  tab = open_tab("/")
+  solve_first_act(tab)
+  tab.reload()
+  expect tab.is_visible("Watch the act")
+  tab.click("Watch the act")
+  wait(1s)
+  expect mood(tab) == "ready"
+  tab.click("Stop")
+  expect mood(tab) == "beaming"
+}
+
+test "nothing plays by itself for someone who has asked for less motion" {
+  tab = open_tab("/")
+  tab.set_reduced_motion(true)
+  solve_first_act(tab)
+  expect tab.is_visible("Watch the act")
+}
+
+test "a rehearsal shows a collision, and then resets the stage" {
+  tab = open_tab("/")
+  put(tab, 0, "Throw 2")
+  put(tab, 1, "Pass 2")
+  tab.click("Rehearse")
+  wait(1500ms)
+  expect tab.count(css(".crash")) == 0 and mood(tab) == "ready"
+  wait(600ms)
+  expect tab.count(css(".crash")) > 0 and mood(tab) == "dismayed"
+  wait(3s)
+  expect tab.is_visible("Rehearse") and is_at(tab, "teapot", "0.0 266.0")
+}
+
+test "changing the chart, or the act, stops the show" {
+  tab = open_tab("/")
+  tab.click("Rehearse")
+  put(tab, 0, "Throw 2")
+  expect tab.is_visible("Rehearse")
+  solve_first_act(tab)
+  wait(1s)
+  tab.click("Next act")
+  wait(100ms)
+  expect tab.is_visible("Rehearse") and is_at(tab, "hat", "0.0 266.0")
+}
