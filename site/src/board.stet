@@ -3,7 +3,9 @@ import ./arcs { Arcs }
 import ./cells { Cell }
 import ./game
 import ./layout
+import ./playhead { Playhead }
 import ./props { Juggler }
+import ./show
 import ./sketch
 
 pub view Board() {
@@ -26,6 +28,7 @@ pub view Board() {
         </div>
         <Arcs/>
         for hand in 0..game.act.hands() { <Cell hand={hand}/> }
+        if show.clock is some(time) { <Playhead time={time}/> }
       </div>
     </div>
   </div>

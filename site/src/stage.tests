@@ -72,3 +72,17 @@ test "changing the chart, or the act, stops the show" {
   wait(100ms)
   expect tab.is_visible("Rehearse") and is_at(tab, "hat", "0.0 266.0")
 }
+
+test "props ride their arcs on the chart while they're in the air" {
+  tab = open_tab("/")
+  solve_first_act(tab)
+  expect tab.count(css(".rider")) == 0
+
+  // Just after beat 4, all three are up, and just after beat 5 only the teapot is.
+  wait(2900ms)
+  expect tab.count(css(".rider")) == 3 and tab.count(css(".playhead")) == 1
+  wait(620ms)
+  expect tab.count(css(".rider")) == 1
+  tab.click("Stop")
+  expect tab.count(css(".rider, .playhead")) == 0
+}
