@@ -47,3 +47,17 @@
 @keyframes burst {
   from { scale: 0.3 }
 }
+
+.hinted::after {
+  content: "";
+  position: absolute;
+  inset: -10px;
+  border: 3px solid #2f7fd6;
+  border-radius: 50%;
+  animation: beckon 0.6s ease-in-out 6 alternate;
+  pointer-events: none;
+}
+
+@keyframes beckon {
+  to { scale: 1.18 }
+}

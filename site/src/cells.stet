@@ -4,6 +4,7 @@ import ./chart
 import ./game
 import ./journeys
 import ./layout
+import ./prompter
 import ./prop_art { PropIcon }
 import ./props { Prop }
 import ./sketch
@@ -20,6 +21,8 @@ pub view Cell(hand: Hand) {
     class.waiting={@is_waiting}
     class.aimed-at={sketch.flight?.landing() == hand}
     class.crowded={@is_crowded}
+    class.hinted={prompter.hint?.hand() == hand}
+    id="cell-{hand}"
     data-hand={hand}
     style.left="{@center.x}%"
     style.top="{@center.y}%"

@@ -5,7 +5,7 @@ import ./journeys
 import ./puzzle { Puzzle }
 import ./wording { place, throw_name }
 
-pub type Tone = plain | trouble | triumph
+pub type Tone = plain | hint | trouble | triumph
 
 pub data Remark { tone: Tone, text: Text }
 

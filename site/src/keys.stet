@@ -3,14 +3,27 @@ import widgets/shortcuts { Command }
 import ./act { Height, Throw }
 import ./game
 import ./layout { Direction }
+import ./prompter
+import ./show
 import ./sketch
 
-pub type Action = write(Height) | toggle_pass | erase | move(Direction) | follow | undo | redo
+pub type Action =
+  | write(Height)
+  | toggle_pass
+  | erase
+  | move(Direction)
+  | follow
+  | undo
+  | redo
+  | hint
+  | play
 
 pub live commands: List<Command<Action>> = [
   Command { id: :toggle_pass, label: "Make it a pass, or not", keys: "p" },
   Command { id: :erase, label: "Erase", keys: "backspace" },
   Command { id: :follow, label: "Follow the throw", keys: "f" },
+  Command { id: :hint, label: "Hint", keys: "h" },
+  Command { id: :play, label: "Rehearse, or watch the act", keys: "r" },
   Command { id: :undo, label: "Undo", keys: "mod+z" },
   Command { id: :redo, label: "Redo", keys: "mod+shift+z" },
 ]
@@ -40,6 +53,8 @@ pub fn press(event: KeyEvent) {
     :erase => game.erase()
     :move(direction) => game.go_to(layout.neighbor(game.act, game.selected, direction))
     :follow => game.follow()
+    :hint => prompter.ask()
+    :play => show.toggle()
     :undo => game.undo_step()
     :redo => game.redo_step()
   }

@@ -1,15 +1,16 @@
-.remark {
-  display: grid;
-  place-items: center;
-  min-height: 38px;
-  margin: 0;
-  padding: 4px 16px;
+.commentary {
+  display: flex;
+  align-items: center;
+  gap: 10px;
+  min-height: 42px;
+  padding: 3px 14px;
   border-block: 1px solid var(--rule);
   background: var(--paper-shade);
-  line-height: 1.3;
-  text-align: center;
 }
 
+.commentary button { flex: none }
+.remark { flex: 1; margin: 0; line-height: 1.3 }
+.hint-remark { background: #d8e8f8; color: #153f6e; font-weight: 600 }
 .trouble-remark { background: #fcdcd4; color: #8f1420; font-weight: 600 }
 .triumph-remark { background: #dcedc4; color: #25500f; font-weight: 600 }
 
@@ -35,7 +36,7 @@
 .tools { display: flex; gap: 2px }
 
 @media (max-width: 600px) {
-  .remark { min-height: 50px; font-size: 0.9rem }
+  .commentary { min-height: 56px; padding-inline: 10px; font-size: 0.85rem }
   .pad, .numbers { flex-direction: column; align-items: center }
   .number-row { gap: 8px }
   .number-row span { width: 42px }

@@ -2,13 +2,32 @@
 import icons { Icon }
 import ./commentary
 import ./game
+import ./prompter
 import ./sketch
 import ./wording
 
 pub view Commentary() {
-  live remark = commentary.remark(game.puzzle, game.throws, game.selected)
+  live remark = if prompter.hint is some(hint) {
+    commentary.Remark { tone: :hint, text: hint.nudge(game.act) }
+  } else {
+    commentary.remark(game.puzzle, game.throws, game.selected)
+  }
 
-  <p class="remark {@remark.tone.name}-remark" role="status">{@remark.text}</p>
+  <div class="commentary {@remark.tone.name}-remark">
+    <p class="remark" role="status">{@remark.text}</p>
+    if not game.is_solved { <HintButton/> }
+  </div>
+}
+
+view HintButton() {
+  <button class="small" on.click={prompter.ask()}>
+    <Icon name={icons.lightbulb}/>
+    match prompter.hint {
+      none => "Hint"
+      some(:mistake(_)) => "Erase it"
+      some(:forced(_)) => "Show me"
+    }
+  </button>
 }
 
 pub view Pad() {
