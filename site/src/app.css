@@ -7,7 +7,8 @@ h1 { margin: 0 auto 0 0; color: var(--gold); font-size: 1.45rem; font-style: ita
 
 main { display: grid; grid-template: "stage playbill" auto "desk playbill" 1fr / minmax(0, 1fr) 372px; gap: 12px }
 .desk { grid-area: desk; align-self: start; overflow: hidden }
-.playbill { grid-area: playbill; padding: 10px }
+.playbill { grid-area: playbill; display: flex; flex-direction: column; gap: 4px; padding: 10px }
+aside { margin-top: auto; padding: 14px 14px 8px; border-radius: 8px; background: var(--paper-shade) }
 
 hgroup { margin: 0 8px 6px; padding-bottom: 6px; border-bottom: 3px double #cfae5f; text-align: center }
 hgroup p { margin: 0; color: var(--faded); font-size: 0.72rem; letter-spacing: 0.12em; text-transform: uppercase }

@@ -4,6 +4,7 @@ import widgets/tooltips
 import ./board { Board }
 import ./clue_list { ClueList }
 import ./game
+import ./help { Help, Rules }
 import ./keys
 import ./pad { Commentary, Pad }
 import ./programme { Programme }
@@ -21,23 +22,38 @@ view Page() {
       <section class="paper desk" aria-label="Chart">
         <Board key={game.bill}/><Commentary/><Pad/>
       </section>
-      <section class="paper playbill" aria-label="Clues"><ActTitle/><ClueList/></section>
+      <section class="paper playbill" aria-label="Clues">
+        <ActTitle/>
+        <ClueList/>
+        if game.bill.venue == :street { <aside aria-label="Rules"><Rules/></aside> }
+      </section>
     </main>
     <tooltips.Tooltips/>
   </div>
 }
 
+type Leaflet = programme | help
+
 view Marquee() {
-  var shows_programme = false
+  var leaflet: Leaflet? = none
 
   <header class="marquee">
     <h1>"Whatever the Audience Throws"</h1>
-    <button class="ghost" aria-label="Programme" on.click={@shows_programme = true}>
+    <MarqueeButton label="How to play" on.click={@leaflet = :help}>
+      <Icon name={icons.circle_question_mark}/>
+    </MarqueeButton>
+    <MarqueeButton label="Programme" on.click={@leaflet = :programme}>
       <Icon name={icons.ticket}/>
-      <span class="wide-only">"Programme"</span>
-    </button>
+    </MarqueeButton>
   </header>
-  if @shows_programme { <Programme on.close={@shows_programme = false}/> }
+  if @leaflet == :help { <Help on.close={@leaflet = none}/> }
+  if @leaflet == :programme { <Programme on.close={@leaflet = none}/> }
+}
+
+view MarqueeButton(label: Str, children: view(), ...button) {
+  <button class="ghost" aria-label={label} ...>
+    children()<span class="wide-only">{label}</span>
+  </button>
 }
 
 view ActTitle() {

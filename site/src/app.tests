@@ -97,3 +97,15 @@ test "every change can be undone, and writing a throw twice is one change" {
   put(tab, 3, "Throw 3")
   expect tab.is_disabled("Redo")
 }
+
+test "the rules are beside the street acts, and in the help everywhere" {
+  tab = open_tab("/")
+  expect tab.count(css("aside li")) == 4
+  tab.visit("/?act=fair-1")
+  expect tab.count(css("aside li")) == 0
+  tab.click("How to play")
+  expect tab.count(css("dialog li")) == 4 and tab.is_visible("Follow the throw")
+  tab.press("2")
+  tab.press("escape")
+  expect tab.count(css("dialog")) == 0 and cells(tab)[0] == ""
+}
