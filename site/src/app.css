@@ -1,7 +1,7 @@
 .theatre { max-width: 1360px; margin: 0 auto; padding: 0 16px 14px; background: none }
 
 .marquee { display: flex; align-items: center; gap: 4px; min-height: 52px }
-.marquee button { color: #f6e7c8 }
+.marquee button { background: none; color: #f6e7c8 }
 .marquee button:hover { background: #ffffff1f; color: #fff }
 h1 { margin: 0 auto 0 0; color: var(--gold); font-size: 1.45rem; font-style: italic; line-height: 1.1 }
 

@@ -1,6 +1,7 @@
 import icons { Icon }
 import site
 import widgets/tooltips
+import ./band
 import ./board { Board }
 import ./clue_list { ClueList }
 import ./game
@@ -39,6 +40,9 @@ view Marquee() {
 
   <header class="marquee">
     <h1>"Whatever the Audience Throws"</h1>
+    <MarqueeButton label="Sound" aria-pressed={band.is_on} on.click={band.toggle()}>
+      if band.is_on { <Icon name={icons.volume_2}/> } else { <Icon name={icons.volume_x}/> }
+    </MarqueeButton>
     <MarqueeButton label="How to play" on.click={@leaflet = :help}>
       <Icon name={icons.circle_question_mark}/>
     </MarqueeButton>

@@ -1,6 +1,8 @@
 // The clock of a performance.
+import ./band
 import ./choreography { Score, curtain_up }
 import ./game
+import ./music
 
 const milliseconds_a_beat = 620.0
 
@@ -17,6 +19,7 @@ pub action play() {
   restart if running
 
   Window.scroll_into_view("stage")
+  notes = music.notes_for(@score, game.is_solved)
   var beats = curtain_up
   @clock = beats
   var last_frame = await Window.next_frame()
@@ -25,7 +28,12 @@ pub action play() {
     now = await Window.next_frame()
 
     // A hidden tab gets no frames, and shouldn't miss the act.
-    beats += min(now - last_frame, 100.0) / milliseconds_a_beat
+    later = beats + (now - last_frame).clamp(0.0, 100.0) / milliseconds_a_beat
+    for note in notes {
+      if beats <= note.time < later { band.sound(note) }
+    }
+
+    beats = later
     last_frame = now
   }
 
