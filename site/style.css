@@ -29,10 +29,13 @@ h1, h2, h3 { font-family: var(--font-heading) }
   border-radius: 12px;
   background: var(--paper);
   color: var(--ink);
-  box-shadow: 0 8px 24px #0006;
 }
 
 dialog { width: min(540px, 100vw - 24px); max-width: none; background: var(--paper); color: var(--ink) }
 dialog::backdrop { background: #12081699 }
 dialog > header { display: flex; align-items: center; justify-content: space-between }
 dialog h2 { margin: 0; color: var(--velvet); font-size: 1.5rem; font-style: italic }
+
+@media (prefers-reduced-motion: reduce) {
+  *, ::before, ::after { animation: none !important }
+}

@@ -127,11 +127,15 @@ pub fn flown(flight: Flight, time: F64) -> F64 {
   share(time, F64(beat_of(flight.from)), F64(flight.throw.height) - dwell)
 }
 
+const rises = [20.0, 68.0, 100.0, 130.0, 158.0]
+
 fn Score.in_flight(self, flight: Flight, time: F64) -> Pose {
   from = @held_in(flight.from, F64(beat_of(flight.from)))
   to = @held_in(flight.landing(), catch_time(flight.landing()))
   height = flight.throw.height
-  rise = if height == 1 { 20.0 } else { 12.0 + 31.0 * F64(height) }
+
+  // A throw to the head is already climbing, and would otherwise go up behind the curtain.
+  rise = max(20.0, rises[height - 1] - (from.y - to.y) * 0.6)
 
   // A prop spins whole turns, so that it's caught the right way up.
   turns = F64(height / 2) * if to.x < from.x { -1.0 } else { 1.0 }

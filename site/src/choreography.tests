@@ -62,7 +62,7 @@ fn expect_no_prop_to_jump_or_leave(score: Score) {
       time += 0.02
       now = score.pose(journey, time).at
       expect distance(before, now) < 15.0
-      expect now.x.abs() < 260.0 and -25.0 < now.y < 280.0
+      expect now.x.abs() < 260.0 and 15.0 < now.y < 280.0
       before = now
     }
   }

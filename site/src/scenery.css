@@ -1,5 +1,14 @@
 .sky { fill: var(--sky) }
 .ray { fill: #fff; opacity: 0.07 }
+.silhouette { fill: #140b24; opacity: 0.34 }
+.moon { fill: #fdf1c7 }
+.window { fill: #ffd978; opacity: 0.4 }
+.string { fill: none; stroke: #fff6e3; opacity: 0.6 }
+.flag { opacity: 0.6 }
+.tint-0 { fill: var(--gold) }
+.tint-1 { fill: #ff7d85 }
+.tint-2 { fill: #fff6e3 }
+.tint-3 { fill: #79d2e6 }
 .pool { fill: #ffe9b0; opacity: 0.42 }
 .apron { fill: #4a2220; stroke: #d9a441; stroke-width: 2 }
 .footlight { fill: #ffeeb0; stroke: #ffd56655; stroke-width: 7 }
@@ -11,6 +20,13 @@
 
 @keyframes cheer {
   to { translate: 0 -7px }
+}
+
+.confetti { opacity: 0; transform-box: fill-box; transform-origin: center; animation: flutter 3s linear }
+
+@keyframes flutter {
+  0%, 90% { opacity: 1 }
+  100% { translate: 30px 340px; rotate: 900deg }
 }
 
 .drape, .valance { position: absolute; top: 0; pointer-events: none }

@@ -1,10 +1,10 @@
 .stage {
   grid-area: stage;
   position: relative;
-  height: clamp(230px, 100dvh - 500px, 420px);
+  height: clamp(230px, 100dvh - 492px, 420px);
   overflow: hidden;
   border-radius: 12px;
-  box-shadow: 0 0 0 1px #d9a44166, 0 8px 24px #0006;
+  box-shadow: 0 0 0 1px #d9a44166;
 }
 
 .street { --sky: #3f6f9c }

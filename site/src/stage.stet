@@ -12,6 +12,9 @@ import ./show
 pub view Stage() {
   live mood = show.score.mood(show.time)
 
+  // A clean act pleases the jugglers, but the audience came for the one in the clues.
+  live is_ovation = @mood == :beaming and game.is_solved
+
   <section
     class="stage {game.bill.venue.name}"
     id="stage"
@@ -24,20 +27,21 @@ pub view Stage() {
       role="img"
       aria-label={scene(@mood)}
     >
-      <scenery.Backdrop/>
+      <scenery.Backdrop venue={game.bill.venue}/>
       for juggler in Juggler.all {
         <Figure juggler={juggler} score={show.score} time={show.time}/>
       }
       for journey in show.score.journeys key journey.entrance.prop {
         if journey.entrance.is_tossed { <TossingArm journey={journey}/> }
       }
-      <scenery.Crowd is_cheering={@mood == :beaming}/>
+      <scenery.Crowd is_cheering={@is_ovation}/>
       for i, crash in show.score.crashes(show.time) key i {
         <path class="crash" transform="translate({crash.svg()})" d={burst}/>
       }
       for journey in show.score.journeys key journey.entrance.prop {
         <FlyingProp journey={journey}/>
       }
+      if @is_ovation { <scenery.Confetti/> }
     </svg>
     <scenery.Curtains/>
     <div class="stage-buttons"><PlayButton/></div>
@@ -49,7 +53,7 @@ const burst = "M0-34 7-14 26-24 17-5 36 2 16 9 23 29 5 17-4 35-9 15-29 21-17 4-3
 table scene(mood: choreography.Mood) -> Str {
   :ready    => "Ida and Otto on stage"
   :dismayed => "Ida and Otto have dropped something"
-  :beaming  => "Ida and Otto take their bow, and the audience cheers"
+  :beaming  => "Ida and Otto take their bow"
 }
 
 view FlyingProp(journey: Journey) {

@@ -23,6 +23,7 @@ test "solving the chart starts the act, which ends with each prop where the char
   expect tab.is_visible("Stop") and mood(tab) == "ready"
   wait(7s)
   expect tab.is_visible("Watch the act") and mood(tab) == "beaming"
+  expect tab.count(css(".cheering")) == 1
 
   // Ida stands at -112 and Otto at 112, and a raised hand is 58 to the side.
   expect is_at(tab, "club", "-170.0 137.0") and is_at(tab, "teapot", "-54.0 137.0")
@@ -85,4 +86,13 @@ test "props ride their arcs on the chart while they're in the air" {
   expect tab.count(css(".rider")) == 1
   tab.click("Stop")
   expect tab.count(css(".rider, .playhead")) == 0
+}
+
+test "a clean act that isn't the one in the clues gets no ovation" {
+  tab = open_tab("/")
+  for key in "2 f 2 down 1 p f 2 down left 3 left 1".words() { tab.press(key) }
+  expect player.cells(tab) == ["2", "1", "3", "2", "1p", "2"]
+  tab.click("Rehearse")
+  wait(5s)
+  expect mood(tab) == "beaming" and tab.count(css(".cheering, .confetti")) == 0
 }
