@@ -18,8 +18,17 @@ h2 { margin: 0; color: var(--velvet); font-size: 1.45rem; font-style: italic }
   main { grid-template: "stage" "desk" "playbill" / minmax(0, 1fr) }
 }
 
+/* With no room beside it, the chart stays at the bottom while the clues scroll by above it. */
+@media (max-width: 1050px) and (min-height: 640px) {
+  main { display: flex; flex-direction: column }
+  .desk { position: sticky; bottom: 0; order: 1; width: 100%; box-shadow: 0 -4px 14px #0005 }
+}
+
 @media (max-width: 600px) {
   .theatre { padding-inline: 6px }
   h1 { padding-left: 4px; font-size: 1.1rem }
   main { gap: 8px }
+  .marquee { gap: 0 }
+  .marquee button { padding-inline: 9px }
+  h2 { font-size: 1.2rem }
 }

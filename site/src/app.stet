@@ -26,7 +26,7 @@ view Page() {
       <section class="paper playbill" aria-label="Clues">
         <ActTitle/>
         <ClueList/>
-        if game.bill.venue == :street { <aside aria-label="Rules"><Rules/></aside> }
+        if game.bill.venue is :street | :fair { <aside aria-label="Rules"><Rules/></aside> }
       </section>
     </main>
     <tooltips.Tooltips/>

@@ -98,14 +98,23 @@ test "every change can be undone, and writing a throw twice is one change" {
   expect tab.is_disabled("Redo")
 }
 
-test "the rules are beside the street acts, and in the help everywhere" {
+test "the rules are beside the smaller acts, and in the help everywhere" {
   tab = open_tab("/")
   expect tab.count(css("aside li")) == 4
-  tab.visit("/?act=fair-1")
+  tab.visit("/?act=hall-1")
   expect tab.count(css("aside li")) == 0
   tab.click("How to play")
   expect tab.count(css("dialog li")) == 4 and tab.is_visible("Follow the throw")
   tab.press("2")
   tab.press("escape")
   expect tab.count(css("dialog")) == 0 and cells(tab)[0] == ""
+}
+
+test "on a phone, the page doesn't scroll sideways, and the chart and its pad stay in view" {
+  tab = open_tab("/?act=circus-1")
+  tab.resize(390, 760)
+  expect not tab.overflows_horizontally(css("html")) and not tab.overflows_horizontally(css(".pad"))
+  expect tab.overflows_horizontally(css("#chart"))
+  desk = tab.bounding_box(css(".desk"))
+  expect desk.y > 300.0 and desk.y + desk.height <= 761.0
 }

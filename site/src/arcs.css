@@ -3,6 +3,7 @@ svg { position: absolute; inset: 0; width: 100%; height: 100%; pointer-events: n
 /* The drawing is stretched to fit the chart, but its strokes mustn't be. */
 path { fill: none; stroke-linecap: round; vector-effect: non-scaling-stroke }
 
+.beat { stroke: #e6d7b4 }
 .arc { stroke-width: 3.5px; animation: draw-arc 0.3s ease-out }
 .toss { stroke-width: 3px; stroke-dasharray: 0.1 6 }
 

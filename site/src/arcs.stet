@@ -11,6 +11,9 @@ pub view Arcs() {
   live tosses = game.act.entrances().filter(entrance => entrance.is_tossed)
 
   <svg viewBox="0 0 100 100" preserveAspectRatio="none" aria-hidden="true">
+    for beat in 0..layout.columns(game.act) {
+      <path class="beat" d="M {layout.x_at(game.act, F64(beat))} 0 V 100"/>
+    }
     for entrance in @tosses key entrance.hand { <Toss entrance={entrance}/> }
     for flight in chart.written_flights(game.throws) key flight { <Arc flight={flight}/> }
     <Sketch/>

@@ -13,6 +13,10 @@ pub data Billing { venue: Venue, number: Number }
 
 pub const opening = Billing { venue: :street, number: 1 }
 
+pub fn programme() -> List<Billing> {
+  Venue.all.flat_map(venue => List.filled_by(listed_acts, i => Billing { venue, number: i + 1 }))
+}
+
 // Such as "hall-3", for addresses and saved games.
 pub fn Billing.id(self) -> Text { "{@venue.name}-{@number}" }
 

@@ -1,8 +1,9 @@
 .scroller { overflow-x: auto; overscroll-behavior-x: contain; scroll-padding-inline: 90px 60px }
 
 .sheet {
+  --chart-height: 264px;
   display: grid;
-  grid-template: ". beats" auto "names board" var(--chart-height, 264px) / 48px 1fr;
+  grid-template: ". beats" auto "names board" var(--chart-height) / 48px 1fr;
   min-width: calc(var(--columns) * 50px + 56px);
   max-width: calc(var(--columns) * 116px + 56px);
   margin: 0 auto;
@@ -15,11 +16,11 @@
 
 .names b {
   position: absolute;
-  width: 100%;
-  padding: 14px 0;
+  width: 40px;
+  padding: 14px 0 14px 4px;
   translate: 0 -50%;
   background: var(--paper);
-  font: italic 700 1.05rem var(--font-heading);
+  font: italic 700 1rem var(--font-heading);
   text-align: center;
 }
 
@@ -31,13 +32,7 @@
 .beats b { display: block; font: 700 0.95rem var(--font-heading) }
 .beats small { color: var(--faded); font-size: 0.68rem }
 
-.board {
-  grid-area: board;
-  position: relative;
-  /* A faint line runs down the middle of each beat. */
-  background: linear-gradient(90deg, transparent calc(50% - 0.5px), #e9dcbc 0 calc(50% + 0.5px), transparent 0)
-    0 0 / calc(100% / var(--columns));
-}
+.board { grid-area: board; position: relative }
 
 .finale { position: absolute; inset-block: 0; right: 0; border-left: 3px double #cfae5f; background: #f2c14e26 }
 
@@ -47,4 +42,17 @@
   right: 8px;
   color: #7d5f14;
   font: italic 700 0.8rem var(--font-heading);
+}
+
+@media (min-height: 960px) and (min-width: 1051px) {
+  .sheet { --chart-height: 320px }
+}
+
+@media (max-height: 740px) {
+  .sheet { --chart-height: 220px }
+}
+
+@media (max-width: 600px) {
+  .sheet { --chart-height: 204px; padding-top: 4px }
+  .beats b { display: inline; margin-right: 3px }
 }

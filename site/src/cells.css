@@ -9,7 +9,7 @@
 /* A hand that nothing has been thrown to yet. */
 .waiting .hand, .waiting .keeper { border-style: dashed; border-width: 2px }
 
-.rest { color: #8b7b66; font: italic 0.8rem var(--font-heading); text-shadow: 0 0 4px var(--paper) }
+.rest { border-radius: 50%; color: #7d6d59; font: italic 0.8rem var(--font-heading); text-shadow: 0 0 4px var(--paper) }
 
 .carried {
   position: absolute;
@@ -26,7 +26,7 @@
 .aimed-at > :first-child { scale: 1.14; background: #fff2c4 }
 .hand:hover { background: #fff2c4 }
 .hand[aria-current="true"] { background: #ffe28a; box-shadow: 0 0 0 2px var(--paper), 0 0 0 5px var(--ink) }
-.hand:focus-visible { outline: none }
+.hand[aria-current="true"]:focus-visible { outline: none }
 .hand.collides { border-color: var(--alarm); background: var(--alarm); color: #fff }
 .hand.falls { border-color: var(--alarm); color: var(--alarm) }
 

@@ -4,7 +4,7 @@ import widgets/dialog
 import widgets/shortcuts
 import ./keys
 
-// The street acts have room to show these beside the chart.
+// The smaller acts have room to show these beside the chart.
 pub view Rules() {
   <ol>
     <li>

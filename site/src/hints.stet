@@ -49,7 +49,7 @@ pub fn Hint.nudge(self, act: Act) -> Text {
       :only_thrower => "Just one throw can still reach {place(@hand())}."
       :only_route(entrance) => {
         prop = wording.thing(act.entering(entrance))
-        "Every route that {prop} could take has the same throw from {place(@hand())}."
+        "Try each route for {prop}. All that fit have the same throw from {place(@hand())}."
       }
     }
   }

@@ -14,7 +14,7 @@ test "each reason has its own nudge" {
     == "Ida on beat 4 has just one free hand within reach."
   expect nudge_on(". . . . . .", "2p . . . . .") == "Just one throw can still reach Otto on beat 2."
   expect nudge_on(". . . . . .", ". . . . . .")
-    == "Every route that the teapot could take has the same throw from Otto on beat 3."
+    == "Try each route for the teapot. All that fit have the same throw from Otto on beat 3."
   expect nudge_on("1p . 2p . . .", "2p . . . . .") == "Ida’s 2p on beat 3 isn’t part of this act."
   expect nudge_on("1p . 2 2 . .", "2p 3 1p . . .") is none
 }

@@ -1,7 +1,9 @@
 // The controls under the chart.
 import icons { Icon }
+import ./billing
 import ./commentary
 import ./game
+import ./progress
 import ./prompter
 import ./sketch
 import ./wording
@@ -33,10 +35,7 @@ view HintButton() {
 pub view Pad() {
   <div class="pad">
     if game.is_solved {
-      <button class="primary next" on.click={game.open(game.bill.next())}>
-        "Next act"
-        <Icon name={icons.arrow_right}/>
-      </button>
+      <CurtainCall/>
     } else {
       <div class="numbers">
         <NumberRow label="Throw" is_pass={false}/>
@@ -44,6 +43,17 @@ pub view Pad() {
       </div>
     }
     <Tools/>
+  </div>
+}
+
+// The button may appear just where the winning number was, so a second click mustn't skip the show.
+view CurtainCall() {
+  <div class="curtain-call">
+    <p>"{progress.listed_solved()} of the programme’s {billing.programme().size} acts solved"</p>
+    <button class="primary" on.click={if event.click_count < 2 { game.open(game.bill.next()) }}>
+      "Next act"
+      <Icon name={icons.arrow_right}/>
+    </button>
   </div>
 }
 
@@ -69,18 +79,18 @@ view NumberRow(label: Str, is_pass: Bool) {
 
 view Tools() {
   <div class="tools">
+    <Tool label="Undo" disabled={not game.can_undo} on.click={game.undo_step()}>
+      <Icon name={icons.undo_2}/>
+    </Tool>
+    <Tool label="Redo" disabled={not game.can_redo} on.click={game.redo_step()}>
+      <Icon name={icons.redo_2}/>
+    </Tool>
     <Tool
       label="Erase"
       disabled={game.selected_throw is none or game.is_solved}
       on.click={game.erase()}
     >
       <Icon name={icons.eraser}/>
-    </Tool>
-    <Tool label="Undo" disabled={not game.can_undo} on.click={game.undo_step()}>
-      <Icon name={icons.undo_2}/>
-    </Tool>
-    <Tool label="Redo" disabled={not game.can_redo} on.click={game.redo_step()}>
-      <Icon name={icons.redo_2}/>
     </Tool>
     <Tool label="Start over" disabled={game.is_blank} on.click={game.start_over()}>
       <Icon name={icons.trash_2}/>

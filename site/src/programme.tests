@@ -31,6 +31,7 @@ test "the programme marks what's begun and what's solved" {
   solve_first_act(tab)
   tab.click("Start over")
   tab.click("Undo")
+  expect tab.is_visible("1 of the programme’s 20 acts solved")
   tab.click("Next act")
   expect billed(tab) == "Street Corner · Act 2"
   put(tab, 0, "Throw 1")

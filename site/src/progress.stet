@@ -17,6 +17,8 @@ pub fn chart_of(bill: Billing) -> Chart? { @saved.value.charts.get(bill.id()) }
 
 pub fn was_solved(bill: Billing) -> Bool { @saved.value.solved.has(bill.id()) }
 
+pub fn listed_solved() -> Int { billing.programme().count(bill => was_solved(bill)) }
+
 pub fn was_begun(bill: Billing) -> Bool {
   chart_of(bill) is some(throws) and throws.any(cell => cell is not none)
 }

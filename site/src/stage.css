@@ -1,7 +1,7 @@
 .stage {
   grid-area: stage;
   position: relative;
-  height: clamp(230px, 100dvh - 492px, 420px);
+  height: clamp(190px, 100dvh - 492px, 460px);
   overflow: hidden;
   border-radius: 12px;
   box-shadow: 0 0 0 1px #d9a44166;
@@ -21,7 +21,12 @@
 .stage-buttons button { border: 0; background: var(--gold); color: var(--ink); font-weight: 600 }
 .stage-buttons button:hover { background: #ffd978 }
 
+@media (max-width: 1050px) {
+  .stage { height: 260px }
+}
+
 @media (max-width: 600px) {
-  .stage { height: 220px }
-  .stage-buttons { top: 22px; right: 8px; bottom: auto }
+  .stage { height: 190px }
+  .stage-buttons { top: 8px; right: 8px; bottom: auto }
+  .stage-buttons button { min-height: 32px; padding: 0 8px; font-size: 0.8rem }
 }
