@@ -118,3 +118,19 @@ test "on a phone, the page doesn't scroll sideways, and the chart and its pad st
   desk = tab.bounding_box(css(".desk"))
   expect desk.y > 300.0 and desk.y + desk.height <= 761.0
 }
+
+test "a double click on the winning number doesn't skip to the next act" {
+  tab = open_tab("/")
+  tab.resize(390, 760)
+  for key in "1 p f 3 left 2 p f 2 down 1 p f".words() { tab.press(key) }
+  number = tab.bounding_box("Throw 2")
+  tab.double_click("Throw 2")
+  expect remark(tab).starts_with("Bravo!") and tab.bounding_box("Next act").overlaps(number)
+}
+
+test "random clicking never breaks the page" {
+  set_time_limit(120s)
+  tab = open_tab("/")
+  tab.set_frame_rate(10)
+  tab.run_random_steps(80)
+}

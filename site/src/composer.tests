@@ -1,5 +1,7 @@
 import ./act { Throw }
 import ./chart { Chart }
+import ./samples
+import ./billing
 
 // A plain model that shares no rules with the solver: it tries every way of giving each throw a
 // hand of its own, and then walks each prop's route to count what the clues count.
@@ -99,4 +101,18 @@ test "no puzzle is made from clues that contradict each other" {
   made = compose(:street, 1)
   denial = Clue { ..made.clues[0], times: made.clues[0].times + 1 }
   expect Puzzle.of(made.act, made.clues + [denial]) is none
+}
+
+// Saved charts and shared addresses rely on this.
+test "a seed goes on giving the same puzzle" {
+  expect compose(:fair, 1).solution == samples.written("1 2 . 2 1p 1p . .", "4 . 4p . 3p 2 . .")
+  expect compose(:circus, 1).solution
+    == samples.written("1p 2p . . 2p . . 2p 4 1 . . .", "4p 4 5 5 5p 3p 5p 5 2 2 . . .")
+}
+
+test "every act on the programme has clues of a readable length" {
+  set_time_limit(120s)
+  for bill in billing.programme() {
+    expect 2 <= compose(bill.venue, bill.number).clues.size <= 18
+  }
 }
