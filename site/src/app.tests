@@ -125,7 +125,10 @@ test "a double click on the winning number doesn't skip to the next act" {
   for key in "1 p f 3 left 2 p f 2 down 1 p f".words() { tab.press(key) }
   number = tab.bounding_box("Throw 2")
   tab.double_click("Throw 2")
-  expect remark(tab).starts_with("Bravo!") and tab.bounding_box("Next act").overlaps(number)
+  expect remark(tab).starts_with("Bravo!")
+  button = tab.bounding_box("Next act")
+  expect button.x < number.x + number.width / 2.0 < button.x + button.width
+  expect button.y < number.y + number.height / 2.0 < button.y + button.height
 }
 
 test "random clicking never breaks the page" {

@@ -36,6 +36,11 @@ test "a clue shows its count so far" {
   expect tab.texts(css(".tally")) == []
   put(tab, 6, "Throw 3")
   expect tab.texts(css(".tally")) == ["1 of 1"]
+
+  // Here the club was thrown three times.
+  tab.visit("/?act=street-3")
+  put(tab, 1, "Pass 1")
+  expect tab.texts(css(".tally")) == ["1 of 3"]
 }
 
 test "the prop in the selected cell is picked out" {

@@ -10,6 +10,7 @@ test "an act is chosen from the programme, and Back returns to the last" {
   expect tab.texts(css("hgroup h2")) == ["The Uninvited Teapot"]
   put(tab, 6, "Throw 2")
   tab.click("Programme")
+  expect tab.is_visible("5 props over 8 beats, with throws up to 4")
   tab.click("Village Fair act 1, new")
   expect billed(tab) == "Village Fair · Act 1" and tab.address().ends_with("?act=fair-1")
   expect cells(tab) == List.filled(9, "") and tab.is_disabled("Undo")
