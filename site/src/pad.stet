@@ -46,11 +46,10 @@ pub view Pad() {
   </div>
 }
 
-// The button may appear just where the winning number was, so a second click mustn't skip the show.
 view CurtainCall() {
   <div class="curtain-call">
     <p>"{progress.listed_solved()} of the programme’s {billing.programme().size} acts solved"</p>
-    <button class="primary" on.click={if event.click_count < 2 { game.open(game.bill.next()) }}>
+    <button class="primary" on.click={game.open(game.bill.next())}>
       "Next act"
       <Icon name={icons.arrow_right}/>
     </button>
