@@ -1,4 +1,4 @@
-.scroller { overflow-x: auto; overscroll-behavior-x: contain; scroll-padding-inline: 90px 60px }
+.scroller { overflow: auto hidden; overscroll-behavior-x: contain; scroll-padding-inline: 90px 60px }
 
 .sheet {
   --chart-height: 264px;

@@ -18,6 +18,7 @@ h3 small { color: var(--faded); font: italic 0.82rem var(--font-heading) }
 ul { margin: 0; padding: 0; list-style: none }
 li { display: flex; align-items: start; gap: 5px; margin: 0; padding: 1px 0; font-size: 0.9rem; line-height: 1.35 }
 
+.sentence { text-wrap: pretty }
 .mark { flex: none; display: grid; place-items: center; height: 1.35em; color: #9b8b74 }
 .kept { color: #49603a }
 .kept .mark { color: #2f7d1e }

@@ -47,8 +47,8 @@ pub fn toss(act: Act, hand: Hand) -> Curve {
   end = center(act, hand)
   (across, out) = (column_width(act), outward(hand))
   Curve {
-    start: end.moved(-0.62 * across, 25.0 * out),
-    first_pull: end.moved(-0.2 * across, 28.0 * out),
+    start: end.moved(-0.62 * across, 23.0 * out),
+    first_pull: end.moved(-0.2 * across, 26.0 * out),
     last_pull: end.moved(0.0, 18.0 * out),
     end,
   }
