@@ -96,6 +96,7 @@ pub fn deduce(act: Act, clues: [Clue], take partial: Chart) -> Chart {
   }
 
   loop {
+    // Every solution agrees with all that has been written so far.
     invariant every full: Chart {
       if is_solution(act, clues, full) and completes(full, old partial) { completes(full, partial) }
     }

@@ -1,5 +1,5 @@
-// The throws that are still possible in each cell, and three ways to see that they can't make a
-// chart. The solver crosses a throw out, and looks for one of these dead ends.
+// The throws that are still possible in each cell, and searches among them. Each claim here says
+// that a real solution is never overlooked, so a search that finds nothing is a true dead end.
 import ./act { Act, Flight, Hand, Throw }
 import ./chart { Chart, is_juggleable, lands_in }
 import ./clues { Clue, is_true_from }
@@ -26,7 +26,6 @@ pub fn options_for(act: Act, partial: Chart) -> Options {
 
   var options: Options = []
   for from, cell in partial {
-    invariant options.size == from
     invariant every full: Chart {
       if is_juggleable(act, full) and completes(full, partial) { allows(options, full[..from]) }
     }

@@ -68,11 +68,5 @@ proof fn arrives_by_a_throw(chart: Chart, start: Hand, hand: Hand) {
     any from in 0..hand { visits(chart, start, from) and lands_in(chart, from, hand) }
   }
 
-  if flight_from(chart, start) is some(flight) {
-    arrives_by_a_throw(chart, flight.landing(), hand)
-    prove visits(chart, start, start)
-    prove every from in 0..hand {
-      if visits(chart, flight.landing(), from) { visits(chart, start, from) }
-    }
-  }
+  if flight_from(chart, start) is some(flight) { arrives_by_a_throw(chart, flight.landing(), hand) }
 }
