@@ -1,0 +1,126 @@
+// Opens the built site in Chromium, for what a page test can't see: the colors on the screen.
+import { spawn } from "node:child_process";
+import { mkdtempSync, readFileSync, rmSync } from "node:fs";
+import { once } from "node:events";
+import { createServer } from "node:http";
+import { tmpdir } from "node:os";
+import { extname, join } from "node:path";
+import { setTimeout as sleep } from "node:timers/promises";
+import { inflateSync } from "node:zlib";
+
+const contentTypes = { ".html": "text/html", ".js": "text/javascript", ".svg": "image/svg+xml" };
+
+function serveSite() {
+  return createServer((request, response) => {
+    const path = new URL(request.url, "http://127.0.0.1").pathname.replace(/\/$/, "/index.html");
+    try {
+      const body = readFileSync(join(process.env.SITE, path));
+      response.writeHead(200, { "content-type": contentTypes[extname(path)] ?? "text/plain" });
+      response.end(body);
+    } catch {
+      response.writeHead(404).end();
+    }
+  }).listen(0, "127.0.0.1");
+}
+
+function startChromium(profile) {
+  const flags = ["--headless", "--remote-debugging-pipe", `--user-data-dir=${profile}`];
+
+  // This is the setting that the page tests follow too.
+  if (process.env.STET_NO_BROWSER_SANDBOX === "1") flags.push("--no-sandbox");
+  const program = process.env.CHROME_PATH ?? "chromium";
+  return spawn(program, flags, { stdio: ["ignore", "ignore", "ignore", "pipe", "pipe"] });
+}
+
+// Gives a function that sends a DevTools command, and waits for its result.
+function connect(chromium) {
+  const waiting = [];
+  let unread = "";
+  chromium.stdio[4].setEncoding("utf8").on("data", text => {
+    const messages = (unread + text).split("\0");
+    unread = messages.pop();
+    for (const message of messages.map(JSON.parse)) waiting[message.id]?.(message);
+  });
+
+  return async (method, params = {}, sessionId) => {
+    const { result, error } = await new Promise(resolve => {
+      const id = waiting.push(resolve) - 1;
+      chromium.stdio[3].write(JSON.stringify({ id, method, params, sessionId }) + "\0");
+    });
+
+    if (error) throw new Error(`${method}: ${error.message}`);
+    return result;
+  };
+}
+
+// A PNG's first pixel comes just after its row's filter byte, and no filter changes it.
+function firstPixel(png) {
+  const parts = [];
+  for (let at = 8; at < png.length; at += 12 + png.readUInt32BE(at)) {
+    const chunk = png.subarray(at + 8, at + 8 + png.readUInt32BE(at));
+    if (png.toString("ascii", at + 4, at + 8) === "IDAT") parts.push(chunk);
+  }
+
+  const [, red, green, blue] = inflateSync(Buffer.concat(parts));
+  return { red, green, blue };
+}
+
+async function openTab(send, address) {
+  const { targetId } = await send("Target.createTarget", { url: "about:blank" });
+  const { sessionId } = await send("Target.attachToTarget", { targetId, flatten: true });
+  const command = (method, params) => send(method, params, sessionId);
+
+  // Runs a function in the page.
+  async function run(code, ...values) {
+    const expression = `(${code})(...${JSON.stringify(values)})`;
+    const reply = await command("Runtime.evaluate", { expression, returnByValue: true });
+    if (reply.exceptionDetails) throw new Error(reply.exceptionDetails.exception.description);
+    return reply.result.value;
+  }
+
+  async function waitUntil(condition, ...values) {
+    while (!(await run(condition, ...values))) await sleep(20);
+  }
+
+  const waitFor = selector => waitUntil(wanted => !!document.querySelector(wanted), selector);
+
+  async function colorAt({ x, y }) {
+    // A button fades to its new color.
+    await waitUntil(() => document.getAnimations().length === 0);
+    const clip = { x: Math.floor(x), y: Math.floor(y), width: 1, height: 1, scale: 1 };
+    const { data } = await command("Page.captureScreenshot", { clip });
+    return firstPixel(Buffer.from(data, "base64"));
+  }
+
+  // With less motion, each arc is drawn whole at once.
+  const features = [{ name: "prefers-reduced-motion", value: "reduce" }];
+  const screen = { width: 1300, height: 900, deviceScaleFactor: 1, mobile: false };
+  await command("Emulation.setEmulatedMedia", { features });
+  await command("Emulation.setDeviceMetricsOverride", screen);
+  await command("Page.navigate", { url: address });
+  return { run, waitFor, colorAt };
+}
+
+export async function withPage(query, steps) {
+  const profile = mkdtempSync(join(tmpdir(), "juggling-"));
+  const server = serveSite();
+  await once(server, "listening");
+  const chromium = startChromium(profile);
+  const closed = once(chromium, "close");
+  const send = connect(chromium);
+  const deadline = setTimeout(() => {
+    console.error("The page took over two minutes.");
+    chromium.kill();
+    process.exit(1);
+  }, 120_000);
+
+  try {
+    await steps(await openTab(send, `http://127.0.0.1:${server.address().port}/${query}`));
+  } finally {
+    await send("Browser.close");
+    await closed;
+    clearTimeout(deadline);
+    server.close();
+    rmSync(profile, { recursive: true, force: true, maxRetries: 5 });
+  }
+}
