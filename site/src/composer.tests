@@ -1,7 +1,8 @@
 import ./act { Throw }
 import ./chart { Chart }
 import ./samples
-import ./billing
+import ./billing { Billing }
+import ./wording
 
 // A plain model that shares no rules with the solver: it tries every way of giving each throw a
 // hand of its own, and then walks each prop's route to count what the clues count.
@@ -108,6 +109,39 @@ test "a seed goes on giving the same puzzle" {
   expect compose(:fair, 1).solution == samples.written("1 2 . 2 1p 1p . .", "4 . 4p . 3p 2 . .")
   expect compose(:circus, 1).solution
     == samples.written("1p 2p . . 2p . . 2p 4 1 . . .", "4p 4 5 5 5p 3p 5p 5 2 2 . . .")
+}
+
+const pinned: Str = embed "pinned_acts.txt"
+
+// All that a player is given, and the answer.
+fn transcript(bill: Billing) -> Text {
+  made = compose(bill.venue, bill.number)
+  var lines: List<Text> = ["{bill.id()}, with throws up to {made.act.highest}"]
+  for juggler in Juggler.all {
+    cells = List.filled_by(made.act.hands() / 2, beat => cell_text(made, beat * 2 + Int(juggler)))
+    lines.push("{juggler.title}: {cells.join(", ")}")
+  }
+
+  (lines + made.clues.map(wording.sentence)).join("\n")
+}
+
+fn cell_text(made: Puzzle, hand: Int) -> Text {
+  throw = made.solution[hand].map(wording.notation) else ""
+  match made.act.roles[hand] {
+    :starts(prop) => "{prop.name} {throw}"
+    :receives(prop) => "tossed {prop.name} {throw}"
+    :relays => throw
+    :keeps => "holds"
+    :rests => "rests"
+  }
+}
+
+test "the programme and each venue's last act keep their props, rests, charts and clues" {
+  set_time_limit(120s)
+  bills = billing.programme() + Venue.all.map(venue => Billing { venue, number: 9999 })
+  transcripts = pinned.trim().split_text("\n\n").list()
+  expect transcripts.size == bills.size
+  for i, bill in bills { expect transcript(bill) == transcripts[i] }
 }
 
 test "every act on the programme has clues of a readable length" {
