@@ -1,5 +1,8 @@
 import test_tabs { css, open_tab }
-import ./player { cell, put, solve_first_act }
+import ./composer
+import ./player { cell, put, remark, solve_first_act }
+import ./reader
+import ./venues { Venue }
 
 with test_tabs
 
@@ -49,4 +52,21 @@ test "the prop in the selected cell is picked out" {
   expect tab.texts(css(".in-hand h3")) == ["Teapot tossed to Otto on beat 3"]
   tab.click(cell(6))
   expect tab.count(css(".in-hand")) == 0
+}
+
+test "at each venue, the sentences on the page lead to one chart, and it wins" {
+  set_time_limit(120s)
+  for venue in Venue.all {
+    tab = open_tab("/?act={venue.name}-9999")
+    sentences = tab.texts(css(".sentence"))
+    charts = reader.charts_that_fit(composer.compose(venue, 9999).act, sentences)
+    expect charts.size == 1
+    for hand, written in charts[0] {
+      throw = written else continue
+      put(tab, hand, "{if throw.is_pass { "Pass" } else { "Throw" }} {throw.height}")
+    }
+
+    expect remark(tab).starts_with("Bravo!") and tab.texts(css(".kept .sentence")) == sentences
+    tab.close()
+  }
 }

@@ -2,6 +2,7 @@ import ./act { Throw }
 import ./chart { Chart }
 import ./samples
 import ./billing { Billing }
+import ./reader
 import ./wording
 
 // A plain model that shares no rules with the solver: it tries every way of giving each throw a
@@ -72,6 +73,22 @@ test "trying every chart finds just one that fits" {
   }
 
   expect charts_that_fit(compose(:hall, 1)) == 1
+}
+
+fn expect_sentences_to_give_the_chart(made: Puzzle) {
+  expect reader.charts_that_fit(made.act, made.clues.map(wording.sentence)) == [made.solution]
+}
+
+test "the sentences of each act on the programme are true of its chart, and of no other" {
+  set_time_limit(120s)
+  for bill in billing.programme() {
+    expect_sentences_to_give_the_chart(compose(bill.venue, bill.number))
+  }
+}
+
+test "the sentences of any act are true of its chart, and of no other" (bill: Billing) {
+  set_time_limit(120s)
+  expect_sentences_to_give_the_chart(compose(bill.venue, bill.number))
 }
 
 test "any seed gives a puzzle" (seed: u32) {
