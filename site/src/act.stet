@@ -72,6 +72,37 @@ pub fn Act.must_throw(self, hand: Hand) -> Bool {
 // Whether the hand is waiting for a juggler's throw.
 pub fn Act.must_catch(self, hand: Hand) -> Bool { @roles.get(hand) is some(:relays | :keeps) }
 
+pub fn Act.has(self, prop: Prop) -> Bool {
+  claim result == any hand in 0..@hands() { @entering(hand) == prop }
+
+  @roles.has(:starts(prop)) or @roles.has(:receives(prop))
+}
+
+// Whether the act is what the page says it is: each prop has a name of its own, the throwing is
+// over by the finale, and nothing is held for the bow until then.
+pub spec fn is_well_formed(act: Act) -> Bool {
+  every hand, role in act.roles {
+    (role == :rests or (role == :keeps) == act.is_finale(hand))
+      and every other in 0..hand {
+        act.entering(hand) is none or act.entering(other) != act.entering(hand)
+      }
+  }
+}
+
+pub fn Act.makes_sense(self) -> Bool {
+  claim result == is_well_formed(self)
+
+  for hand, role in @roles {
+    if role != :rests and (role == :keeps) != @is_finale(hand) { return false }
+    prop = @entering(hand) else continue
+    for other in 0..hand {
+      if @entering(other) == prop { return false }
+    }
+  }
+
+  true
+}
+
 // Every throw that the act allows, from the lowest to the highest.
 pub fn Act.throws(self) -> List<Throw> {
   claim every throw: Throw { result.has(throw) == (throw.height <= @highest) }

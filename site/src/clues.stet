@@ -43,9 +43,10 @@ pub spec fn is_true_from(act: Act, chart: Chart, hand: Hand, clue: Clue) -> Bool
   flights_after(chart, hand).count(flight => clue.kind.includes(act, flight)) == clue.times
 }
 
+// A clue about a prop that isn't in the act is false, whatever it says.
 pub spec fn fits_clues(act: Act, chart: Chart, clues: [Clue]) -> Bool {
   every clue in clues {
-    every hand in 0..act.hands() {
+    act.has(clue.prop) and every hand in 0..act.hands() {
       if act.entering(hand) == clue.prop { is_true_from(act, chart, hand, clue) }
     }
   }
@@ -59,6 +60,7 @@ pub fn are_all_true(act: Act, chart: Chart, clues: [Clue]) -> Bool {
   claim result == fits_clues(act, chart, clues)
 
   for clue in clues {
+    if not act.has(clue.prop) { return false }
     for hand in 0..act.hands() {
       if act.entering(hand) != clue.prop { continue }
       if tally(act, clue.kind, follow(chart, hand)) != clue.times { return false }

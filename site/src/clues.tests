@@ -47,3 +47,11 @@ test "a clue about a beat is broken once its prop has flown past" {
 test "a prop that falls keeps no clue" {
   expect ball_standing(:crossing, 0, written("3 . . 3 . .", ". . . . . .")) == :open
 }
+
+test "a clue about a prop that isn't in the act is false" {
+  for times in [0, 9] {
+    expect not are_all_true(small_act(), small_chart(), [
+      Clue { prop: :fish, kind: :crossing, times },
+    ])
+  }
+}

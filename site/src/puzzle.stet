@@ -1,5 +1,5 @@
 // A puzzle is an act, and clues that leave just one way to fill in its chart.
-import ./act { Act }
+import ./act { Act, is_well_formed }
 import ./chart { Chart }
 import ./clues { Clue }
 import ./deduction { deduce, is_solution }
@@ -9,6 +9,10 @@ pub type Puzzle {
   pub readonly clues: List<Clue>,
   pub readonly solution: Chart,
 }
+  claim is_well_formed(@act)
+  claim every clue in @clues {
+    any hand in 0..@act.hands() { @act.entering(hand) == clue.prop }
+  }
   claim is_solution(@act, @clues, @solution)
   claim every other: Chart {
     if is_solution(@act, @clues, other) { other == @solution }
@@ -16,6 +20,7 @@ pub type Puzzle {
 
 // This is the only way to make a puzzle. It gives none unless the whole chart can be deduced.
 pub fn Puzzle.of(act: Act, given: [Clue]) -> Puzzle? {
+  if not act.makes_sense() { return none }
   solution = deduce(act, given, chart.blank(act))
   if not chart.is_flawless(act, solution) or not clues.are_all_true(act, solution, given) {
     return none

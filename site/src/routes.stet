@@ -1,5 +1,5 @@
 // Following one object through a chart, from throw to throw.
-import ./act { Act, Flight, Hand }
+import ./act { Act, Flight, Hand, is_well_formed }
 import ./chart { Chart, flight_from, is_juggleable, lands_in }
 
 pub spec fn flights_after(chart: Chart, hand: Hand) -> [Flight] {
@@ -38,6 +38,9 @@ pub proof fn nothing_vanishes(act: Act, chart: Chart, start: Hand) {
   decreases chart.size - start
 
   claim flights_after(chart, start).last() is some(last) and act.roles.get(last.landing()) == :keeps
+  claim if is_well_formed(act) {
+    flights_after(chart, start).last() is some(last) and act.is_finale(last.landing())
+  }
 
   if flight_from(chart, start) is some(flight) and act.must_throw(flight.landing()) {
     nothing_vanishes(act, chart, flight.landing())
