@@ -82,10 +82,9 @@ pub fn Act.has(self, prop: Prop) -> Bool {
 // over by the finale, and nothing is held for the bow until then.
 pub spec fn is_well_formed(act: Act) -> Bool {
   every hand, role in act.roles {
-    (role == :rests or (role == :keeps) == act.is_finale(hand))
-      and every other in 0..hand {
-        act.entering(hand) is none or act.entering(other) != act.entering(hand)
-      }
+    (role == :rests or (role == :keeps) == act.is_finale(hand)) and every other in 0..hand {
+      act.entering(hand) is none or act.entering(other) != act.entering(hand)
+    }
   }
 }
 
@@ -125,6 +124,21 @@ pub data Entrance { prop: Prop, hand: Hand, is_tossed: Bool }
 
 // Every prop of the act, in the order that they join it.
 pub fn Act.entrances(self) -> List<Entrance> {
+  claim every entrance in result { @entering(entrance.hand) == entrance.prop }
+  claim every entrance in result {
+    entrance.is_tossed == (@roles[entrance.hand] is :receives(_))
+  }
+
+  claim every hand in 0..@hands() {
+    if @entering(hand) is not none {
+      any entrance in result { entrance.hand == hand }
+    }
+  }
+
+  claim every later in 0..result.size {
+    every earlier in 0..later { result[earlier].hand < result[later].hand }
+  }
+
   var found = List<Entrance>()
   for hand, role in @roles {
     if @entering(hand) is some(prop) {

@@ -13,11 +13,20 @@ pub fn flight_from(chart: Chart, from: Hand) -> Flight? {
 
 // Every throw that has been written, in order of time.
 pub fn written_flights(chart: Chart) -> List<Flight> {
+  claim every flight: Flight {
+    result.has(flight) == (flight_from(chart, flight.from) == flight)
+  }
+
   List.filled_by(chart.size, hand => flight_from(chart, hand)).filter_map(flight => flight)
 }
 
 // Whether these throws could have been written on this act's chart.
 pub fn belongs_to(chart: Chart, act: Act) -> Bool {
+  claim result
+    == (chart.size == act.hands() and every from, cell in chart {
+      if cell is some(throw) { act.must_throw(from) and throw.height <= act.highest }
+    })
+
   chart.size == act.hands() and written_flights(chart).all(flight => act.has_room_for(flight))
 }
 
@@ -88,6 +97,13 @@ pub fn is_fed(chart: Chart, hand: Hand) -> Bool {
 
 // Whether a collision happens in this hand.
 pub fn is_crowded(act: Act, chart: Chart, hand: Hand) -> Bool {
+  claim result
+    == (hand < act.hands() and any one in 0..chart.size {
+      lands_in(chart, one, hand)
+        and (act.entering(hand) is not none
+          or any other in 0..chart.size { other != one and lands_in(chart, other, hand) })
+    })
+
   written_flights(chart)
     .any(flight => flight.landing() == hand and fate(act, chart, flight) == :collides)
 }

@@ -12,7 +12,11 @@ pub spec fn flights_after(chart: Chart, hand: Hand) -> [Flight] {
 // The throws that carry an object on from this hand, as far as they've been written.
 pub fn follow(chart: Chart, start: Hand) -> List<Flight> {
   claim result == flights_after(chart, start)
+  claim every hand: Hand {
+    visits(chart, start, hand) == (hand == start or result.any(flight => flight.landing() == hand))
+  }
 
+  proof visits_are_landings(chart, start)
   var flights = List<Flight>(), hand = start
   loop {
     invariant flights + flights_after(chart, hand) == flights_after(chart, start)
@@ -72,4 +76,15 @@ proof fn arrives_by_a_throw(chart: Chart, start: Hand, hand: Hand) {
   }
 
   if flight_from(chart, start) is some(flight) { arrives_by_a_throw(chart, flight.landing(), hand) }
+}
+
+pub proof fn visits_are_landings(chart: Chart, start: Hand) {
+  decreases max(0, chart.size - start)
+
+  claim every hand: Hand {
+    visits(chart, start, hand)
+      == (hand == start or any flight in flights_after(chart, start) { flight.landing() == hand })
+  }
+
+  if flight_from(chart, start) is some(flight) { visits_are_landings(chart, flight.landing()) }
 }
