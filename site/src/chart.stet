@@ -61,6 +61,11 @@ pub spec fn is_juggleable(act: Act, chart: Chart) -> Bool {
     })
 }
 
+// Whether `full` has every throw that's written in `partial`.
+pub spec fn completes(full: Chart, partial: Chart) -> Bool {
+  full.size == partial.size and every hand, cell in partial { cell is none or full[hand] == cell }
+}
+
 pub type Fate = caught | collides | falls
 
 // What happens where a throw comes down. The page marks each throw by this.

@@ -1,8 +1,8 @@
 // Solves a chart as a person would, one forced throw at a time and with no guessing.
 import ./act { Act, Flight, Hand }
-import ./chart { Chart, is_juggleable }
+import ./chart { Chart, completes, is_juggleable }
 import ./clues { Clue, fits_clues }
-import ./options { Options, allows, completes, find_route, flights_into, options_for, without }
+import ./options { Options, allows, find_route, flights_into, options_for, without }
 
 pub spec fn is_solution(act: Act, clues: [Clue], chart: Chart) -> Bool {
   is_juggleable(act, chart) and fits_clues(act, chart, clues)

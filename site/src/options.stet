@@ -1,7 +1,7 @@
 // The throws that are still possible in each cell, and searches among them. Each claim here says
 // that a real solution is never overlooked, so a search that finds nothing is a true dead end.
 import ./act { Act, Flight, Hand, Throw }
-import ./chart { Chart, is_juggleable, lands_in }
+import ./chart { Chart, completes, is_juggleable, lands_in }
 import ./clues { Clue, is_true_from }
 
 // There's a list of throws for each hand.
@@ -11,11 +11,6 @@ pub spec fn allows(options: Options, chart: Chart) -> Bool {
   options.size == chart.size and every hand, cell in chart {
     if cell is some(throw) { options[hand].has(throw) }
   }
-}
-
-// Whether `full` has every throw that's written in `partial`.
-pub spec fn completes(full: Chart, partial: Chart) -> Bool {
-  full.size == partial.size and every hand, cell in partial { cell is none or full[hand] == cell }
 }
 
 // A written throw is its cell's only option. A blank may throw to any hand that's still waiting.

@@ -1,6 +1,6 @@
 // Following one object through a chart, from throw to throw.
 import ./act { Act, Flight, Hand, is_well_formed }
-import ./chart { Chart, flight_from, is_juggleable, lands_in }
+import ./chart { Chart, completes, flight_from, is_juggleable, lands_in }
 
 pub spec fn flights_after(chart: Chart, hand: Hand) -> [Flight] {
   decreases max(0, chart.size - hand)
@@ -87,4 +87,34 @@ pub proof fn visits_are_landings(chart: Chart, start: Hand) {
   }
 
   if flight_from(chart, start) is some(flight) { visits_are_landings(chart, flight.landing()) }
+}
+
+// Writing more throws only carries an object further along the route that it had.
+pub proof fn routes_only_grow(full: Chart, partial: Chart, start: Hand) {
+  require completes(full, partial)
+  decreases max(0, partial.size - start)
+
+  claim flights_after(partial, start).is_prefix_of(flights_after(full, start))
+  claim every hand: Hand {
+    if visits(partial, start, hand) { visits(full, start, hand) }
+  }
+
+  if flight_from(partial, start) is some(flight) {
+    routes_only_grow(full, partial, flight.landing())
+  }
+}
+
+// A route is made of written throws, each from the hand that the last came down in.
+pub proof fn routes_are_unbroken(chart: Chart, start: Hand) {
+  decreases max(0, chart.size - start)
+
+  spec route = flights_after(chart, start)
+  claim every i, flight in route {
+    flight_from(chart, flight.from) == flight
+      and flight.from == if i == 0 { start } else { route[i - 1].landing() }
+  }
+
+  claim flight_from(chart, route.last()?.landing() else start) is none
+
+  if flight_from(chart, start) is some(flight) { routes_are_unbroken(chart, flight.landing()) }
 }
