@@ -33,6 +33,19 @@ test "a clue is crossed as soon as it's broken, and ticked when its prop is home
   expect tab.count(css("li.kept")) == 3
 }
 
+test "a kept clue is drawn with a tick, and a broken one with a cross" {
+  tab = open_tab("/")
+  put(tab, 1, "Pass 2")
+  put(tab, 4, "Pass 2")
+
+  // The tick is one line with a bend, and the cross begins with a diagonal.
+  expect tab.attribute(css(".kept .mark path"), "d") == "M20 6 9 17l-5-5"
+  expect (tab.attribute(css(".broken .mark path:first-child"), "d") else "").starts_with(
+    "M18 6 6 18"
+  )
+  expect tab.name_of(css(".kept .mark")) == "kept" and tab.name_of(css(".broken .mark")) == "broken"
+}
+
 test "a clue shows its count so far" {
   tab = open_tab("/")
   put(tab, 5, "Pass 1")

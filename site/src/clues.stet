@@ -4,7 +4,7 @@
 // higher than three" says that 0 of its throws were above 3. So the solver has one rule for them
 // all.
 import ./act { Act, Flight, Hand, Height, beat_of, juggler_of }
-import ./chart { Chart }
+import ./chart { Chart, belongs_to }
 import ./props { Juggler, Prop }
 import ./routes { flights_after, follow }
 
@@ -75,6 +75,40 @@ pub type Standing = open | kept | broken
 // How a clue stands on a chart that may be half filled, given its prop's throws so far. It's
 // broken as soon as those throws contradict it, but is kept only once the prop is in the finale.
 pub fn Clue.standing(self, act: Act, flights: [Flight]) -> Standing {
+  // A tick or a cross is right on every chart where the prop begins with these throws.
+  claim every full: Chart {
+    every start: Hand {
+      if belongs_to(full, act)
+          and flights.is_prefix_of(flights_after(full, start))
+          and result != :open {
+        (result == :kept) == is_true_from(act, full, start, self)
+      }
+    }
+  }
+
+  // Once the prop is home, it's one or the other.
+  claim if flights.last() is some(last) and act.roles.get(last.landing()) == :keeps {
+    result != :open
+  }
+
+  prove every full: Chart {
+    every start: Hand {
+      if flights.is_prefix_of(flights_after(full, start)) and flights.last() is some(last) {
+        flights_after(full, start) == flights + flights_after(full, last.landing())
+      }
+    }
+  } by {
+    routes.routes_go_on(full, start, flights)
+  }
+
+  prove every full: Chart {
+    every start: Hand {
+      every flight in flights_after(full, start) { beat_of(flight.landing()) > beat_of(start) }
+    }
+  } by {
+    routes.routes_go_forward(full, start)
+  }
+
   count = tally(act, @kind, flights)
   last = flights.last() else return :open
   if count > @times { return :broken }

@@ -1,5 +1,5 @@
 // Following one object through a chart, from throw to throw.
-import ./act { Act, Flight, Hand, is_well_formed }
+import ./act { Act, Flight, Hand, beat_of, is_well_formed }
 import ./chart { Chart, completes, flight_from, is_juggleable, lands_in }
 
 pub spec fn flights_after(chart: Chart, hand: Hand) -> [Flight] {
@@ -117,4 +117,23 @@ pub proof fn routes_are_unbroken(chart: Chart, start: Hand) {
   claim flight_from(chart, route.last()?.landing() else start) is none
 
   if flight_from(chart, start) is some(flight) { routes_are_unbroken(chart, flight.landing()) }
+}
+
+// What's left of a route is the route from the hand that it has got to.
+pub proof fn routes_go_on(chart: Chart, start: Hand, flown: [Flight]) {
+  decreases flown.size
+
+  claim if flown.is_prefix_of(flights_after(chart, start)) and flown.last() is some(last) {
+    flights_after(chart, start) == flown + flights_after(chart, last.landing())
+  }
+
+  if flown.size > 1 { routes_go_on(chart, flown[0].landing(), flown[1..]) }
+}
+
+pub proof fn routes_go_forward(chart: Chart, start: Hand) {
+  decreases max(0, chart.size - start)
+
+  claim every flight in flights_after(chart, start) { beat_of(flight.landing()) > beat_of(start) }
+
+  if flight_from(chart, start) is some(flight) { routes_go_forward(chart, flight.landing()) }
 }
