@@ -57,7 +57,7 @@ fn likely_steps(act: Act, clues: [Clue], options: Options) -> List<Step> {
   for entrance in act.entrances() {
     route =
       find_route(act, options, entrance.hand, clues_from(act, clues, entrance.hand)) else continue
-    for flight in reverse route {
+    for flight in route {
       steps.push(Step { flight, reason: :only_route(entrance.hand) })
     }
   }

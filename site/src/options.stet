@@ -3,6 +3,7 @@
 import ./act { Act, Flight, Hand, Throw }
 import ./chart { Chart, completes, is_juggleable, lands_in }
 import ./clues { Clue, is_true_from }
+import ./routes { flights_after }
 
 // There's a list of throws for each hand.
 pub type Options = List<List<Throw>>
@@ -14,13 +15,44 @@ pub spec fn allows(options: Options, chart: Chart) -> Bool {
 }
 
 // A written throw is its cell's only option. A blank may throw to any hand that's still waiting.
+pub spec fn is_open(act: Act, partial: Chart, flight: Flight) -> Bool {
+  cell = partial.get(flight.from) else return false
+  if cell is some(throw) { return throw == flight.throw }
+  act.has_room_for(flight)
+    and act.must_catch(flight.landing())
+    and not chart.is_fed(partial, flight.landing())
+}
+
+pub spec fn offers(options: Options, flight: Flight) -> Bool {
+  flight.from < options.size and options[flight.from].has(flight.throw)
+}
+
+pub spec fn has_no_repeats(throws: [Throw]) -> Bool {
+  every later in 0..throws.size {
+    every earlier in 0..later { throws[earlier] != throws[later] }
+  }
+}
+
+// Whether these are the open throws, each listed once.
+pub spec fn are_options_for(act: Act, partial: Chart, options: Options) -> Bool {
+  options.size == partial.size
+    and (every throws in options { has_no_repeats(throws) })
+    and every flight: Flight { offers(options, flight) == is_open(act, partial, flight) }
+}
+
 pub fn options_for(act: Act, partial: Chart) -> Options {
+  claim are_options_for(act, partial, result)
   claim every full: Chart {
     if is_juggleable(act, full) and completes(full, partial) { allows(result, full) }
   }
 
   var options: Options = []
   for from, cell in partial {
+    invariant options.size == from and every throws in options { has_no_repeats(throws) }
+    invariant every flight: Flight {
+      offers(options, flight) == (flight.from < from and is_open(act, partial, flight))
+    }
+
     invariant every full: Chart {
       if is_juggleable(act, full) and completes(full, partial) { allows(options, full[..from]) }
     }
@@ -33,6 +65,11 @@ pub fn options_for(act: Act, partial: Chart) -> Options {
 
 fn open_throws(act: Act, partial: Chart, from: Size) -> List<Throw> {
   require from < partial.size and partial[from] is none
+
+  claim has_no_repeats(result)
+  claim every throw: Throw {
+    result.has(throw) == is_open(act, partial, Flight { from, throw })
+  }
 
   claim every full: Chart {
     if is_juggleable(act, full) and completes(full, partial) and full[from] is some(throw) {
@@ -50,6 +87,11 @@ fn open_throws(act: Act, partial: Chart, from: Size) -> List<Throw> {
 pub fn without(options: Options, flight: Flight) -> Options {
   require flight.from < options.size
 
+  claim result.size == options.size
+  claim every other: Flight {
+    offers(result, other) == (offers(options, other) and other != flight)
+  }
+
   claim every full: Chart {
     if allows(options, full) and full[flight.from] != flight.throw { allows(result, full) }
   }
@@ -61,6 +103,16 @@ pub fn without(options: Options, flight: Flight) -> Options {
 
 // The options that come down in this hand.
 pub fn flights_into(options: Options, hand: Hand) -> List<Flight> {
+  claim every flight: Flight {
+    result.has(flight) == (offers(options, flight) and flight.landing() == hand)
+  }
+
+  claim if every throws in options { has_no_repeats(throws) } {
+    every later in 0..result.size {
+      every earlier in 0..later { result[earlier] != result[later] }
+    }
+  }
+
   claim every from, throws in options {
     every throw in throws {
       if Flight { from, throw }.landing() == hand { not result.is_empty() }
@@ -69,7 +121,43 @@ pub fn flights_into(options: Options, hand: Hand) -> List<Flight> {
 
   var flights = List<Flight>()
   for from, throws in options {
-    for throw in throws {
+    invariant every flight in flights {
+      flight.from < from and offers(options, flight) and flight.landing() == hand
+    }
+
+    invariant every flight: Flight {
+      if flight.from < from and offers(options, flight) and flight.landing() == hand {
+        flights.has(flight)
+      }
+    }
+
+    invariant if every others in options { has_no_repeats(others) } {
+      every later in 0..flights.size {
+        every earlier in 0..later { flights[earlier] != flights[later] }
+      }
+    }
+
+    for at, throw in throws {
+      invariant every flight in flights {
+        (flight.from < from or (flight.from == from and throws[..at].has(flight.throw)))
+          and offers(options, flight)
+          and flight.landing() == hand
+      }
+
+      invariant every flight: Flight {
+        if (flight.from < from or (flight.from == from and throws[..at].has(flight.throw)))
+            and offers(options, flight)
+            and flight.landing() == hand {
+          flights.has(flight)
+        }
+      }
+
+      invariant if every others in options { has_no_repeats(others) } {
+        every later in 0..flights.size {
+          every earlier in 0..later { flights[earlier] != flights[later] }
+        }
+      }
+
       if Flight { from, throw }.landing() == hand { flights.push(Flight { from, throw }) }
     }
   }
@@ -78,12 +166,28 @@ pub fn flights_into(options: Options, hand: Hand) -> List<Flight> {
 }
 
 // Finds some way for the object in `hand` to reach the finale, such that its throws from here on
-// add up to what each clue says. The flights are listed from last to first.
+// add up to what each clue says.
 pub fn find_route(act: Act, options: Options, hand: Hand, owed: [Clue]) -> List<Flight>? {
   decreases max(0, options.size - hand)
 
+  claim if options.size == act.hands() and result is some(route) {
+    is_fitting_route(act, options, hand, owed, route)
+  }
+
+  claim every route: List<Flight> {
+    if is_fitting_route(act, options, hand, owed, route) { result is not none }
+  }
+
   claim every full: Chart {
     if is_way_on(act, options, full, hand, owed) { result is not none }
+  }
+
+  prove every full: Chart {
+    if is_way_on(act, options, full, hand, owed) {
+      is_fitting_route(act, options, hand, owed, flights_after(full, hand))
+    }
+  } by {
+    solutions_have_routes(act, options, full, hand)
   }
 
   if owed.any(clue => clue.times < 0) { return none }
@@ -91,13 +195,47 @@ pub fn find_route(act: Act, options: Options, hand: Hand, owed: [Clue]) -> List<
     return if owed.all(clue => clue.times == 0) { [] } else { none }
   }
 
-  for throw in options[hand] {
+  for at, throw in options[hand] {
+    invariant every route: List<Flight> {
+      if is_fitting_route(act, options, hand, owed, route) {
+        not options[hand][..at].has(route[0].throw)
+      }
+    }
+
     flight = Flight { from: hand, throw }
     rest = owed.map(clue => left_after(act, clue, flight))
-    if find_route(act, options, flight.landing(), rest) is some(route) { return route + [flight] }
+    prove every route: List<Flight> {
+      if is_fitting_route(act, options, hand, owed, route) and route[0].throw == throw {
+        is_fitting_route(act, options, flight.landing(), rest, route[1..])
+      }
+    } by {
+      prove route == [flight] + route[1..]
+    }
+
+    if find_route(act, options, flight.landing(), rest) is some(route) { return [flight] + route }
   }
 
   none
+}
+
+// Whether these throws carry an object from this hand to one that doesn't throw it on.
+pub spec fn is_route(act: Act, hand: Hand, route: [Flight]) -> Bool {
+  first = route.first() else return not act.must_throw(hand)
+  act.must_throw(hand) and first.from == hand and is_route(act, first.landing(), route[1..])
+}
+
+pub spec fn is_fitting_route(
+  act: Act,
+  options: Options,
+  hand: Hand,
+  owed: [Clue],
+  route: [Flight],
+) -> Bool {
+  is_route(act, hand, route)
+    and (every flight in route { offers(options, flight) })
+    and every clue in owed {
+      route.count(flight => clue.kind.includes(act, flight)) == clue.times
+    }
 }
 
 pub spec fn is_way_on(act: Act, options: Options, full: Chart, hand: Hand, owed: [Clue]) -> Bool {
@@ -109,4 +247,17 @@ pub spec fn is_way_on(act: Act, options: Options, full: Chart, hand: Hand, owed:
 // What a clue still asks for, once this throw has been made.
 fn left_after(act: Act, clue: Clue, flight: Flight) -> Clue {
   if clue.kind.includes(act, flight) { Clue { ..clue, times: clue.times - 1 } } else { clue }
+}
+
+pub proof fn solutions_have_routes(act: Act, options: Options, full: Chart, hand: Hand) {
+  require is_juggleable(act, full) and allows(options, full)
+  decreases max(0, full.size - hand)
+
+  claim is_route(act, hand, flights_after(full, hand))
+  claim flights_after(full, hand).size <= max(0, full.size - hand)
+  claim every flight in flights_after(full, hand) { offers(options, flight) }
+
+  if chart.flight_from(full, hand) is some(flight) {
+    solutions_have_routes(act, options, full, flight.landing())
+  }
 }
