@@ -1,7 +1,7 @@
 // Hints come from the same deduction that made the puzzle, so each one has a reason.
 import ./act { Act, Flight, Hand }
 import ./chart { Chart }
-import ./deduction { Step, next_step }
+import ./deduction { Step, is_justified, next_step }
 import ./puzzle { Puzzle }
 import ./wording { place }
 
@@ -18,6 +18,10 @@ pub fn hint_for(puzzle: Puzzle, throws: Chart) -> Hint? {
   claim if result is some(:forced(step)) {
     throws[step.flight.from] is none and puzzle.solution[step.flight.from] == step.flight.throw
   }
+
+  // The reason that a hint gives is true, and there's a hint until the chart is solved.
+  claim if result is some(:forced(step)) { is_justified(puzzle.act, puzzle.clues, throws, step) }
+  claim (result is none) == (throws == puzzle.solution)
 
   for from, cell in throws {
     if cell is some(throw) and puzzle.solution[from] != throw {

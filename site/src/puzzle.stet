@@ -2,7 +2,7 @@
 import ./act { Act, is_well_formed }
 import ./chart { Chart }
 import ./clues { Clue }
-import ./deduction { deduce, is_solution }
+import ./deduction { deduce, is_deducible, is_solution }
 
 pub type Puzzle {
   pub readonly act: Act,
@@ -17,9 +17,17 @@ pub type Puzzle {
   claim every other: Chart {
     if is_solution(@act, @clues, other) { other == @solution }
   }
+  claim is_deducible(@act, @clues, @solution)
 
 // This is the only way to make a puzzle. It gives none unless the whole chart can be deduced.
 pub fn Puzzle.of(act: Act, given: [Clue]) -> Puzzle? {
+  claim if result is some(made) { made.act == act and made.clues == given }
+  claim every full: Chart {
+    if is_well_formed(act) and is_solution(act, given, full) and is_deducible(act, given, full) {
+      result is not none
+    }
+  }
+
   if not act.makes_sense() { return none }
   solution = deduce(act, given, chart.blank(act))
   if not chart.is_flawless(act, solution) or not clues.are_all_true(act, solution, given) {
