@@ -252,7 +252,14 @@ pub fn deduce(act: Act, clues: [Clue], take partial: Chart) -> Chart {
     if is_solution(act, clues, full) and completes(full, old partial) { completes(full, result) }
   }
 
-  claim result.size == (old partial).size and completes(result, old partial)
+  claim completes(result, old partial)
+
+  // It stops only when nothing more is forced.
+  claim every full: Chart {
+    if is_solution(act, clues, full) and completes(full, old partial) {
+      not has_a_step(act, clues, result)
+    }
+  }
 
   // It finishes every chart that can be deduced, and from a blank chart it finishes no other.
   claim every full: Chart {

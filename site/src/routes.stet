@@ -137,3 +137,54 @@ pub proof fn routes_go_forward(chart: Chart, start: Hand) {
 
   if flight_from(chart, start) is some(flight) { routes_go_forward(chart, flight.landing()) }
 }
+
+pub proof fn routes_are_short(chart: Chart, start: Hand) {
+  decreases max(0, chart.size - start)
+
+  claim flights_after(chart, start).size <= max(0, chart.size - start)
+
+  if flight_from(chart, start) is some(flight) { routes_are_short(chart, flight.landing()) }
+}
+
+// No object appears from nowhere: each throw is on the route of a prop that entered the act.
+pub proof fn every_throw_has_a_prop(act: Act, chart: Chart, flight: Flight) {
+  require is_juggleable(act, chart) and flight_from(chart, flight.from) == flight
+  decreases flight.from
+
+  claim any start in 0..act.hands() {
+    act.entering(start) is not none and flights_after(chart, start).has(flight)
+  }
+
+  if act.entering(flight.from) is not none {
+    prove flights_after(chart, flight.from).has(flight)
+    return
+  }
+
+  prove every from in 0..flight.from {
+    if lands_in(chart, from, flight.from) {
+      any start in 0..act.hands() {
+        act.entering(start) is not none and flights_after(chart, start).has(flight)
+      }
+    }
+  } by {
+    if flight_from(chart, from) is some(earlier) {
+      every_throw_has_a_prop(act, chart, earlier)
+      prove every start in 0..act.hands() {
+        if flights_after(chart, start).has(earlier) { flights_after(chart, start).has(flight) }
+      } by {
+        routes_take_the_next_throw(chart, start, earlier, flight)
+      }
+    }
+  }
+}
+
+proof fn routes_take_the_next_throw(chart: Chart, start: Hand, earlier: Flight, next: Flight) {
+  require flight_from(chart, earlier.landing()) == next
+  decreases max(0, chart.size - start)
+
+  claim if flights_after(chart, start).has(earlier) { flights_after(chart, start).has(next) }
+
+  if flight_from(chart, start) is some(flight) {
+    routes_take_the_next_throw(chart, flight.landing(), earlier, next)
+  }
+}

@@ -117,3 +117,34 @@ proof fn more_throws_open_nothing(
 
   if more[flight.from] is not none { prove chart.flight_from(full, flight.from) == flight }
 }
+
+pub proof fn more_clues_spoil_nothing(
+  act: Act,
+  fewer: [Clue],
+  more: [Clue],
+  full: Chart,
+  goal: Chart,
+) {
+  require every clue in fewer { more.has(clue) }
+
+  claim if leads_to(act, fewer, full, goal) { leads_to(act, more, full, goal) }
+  claim if is_deducible(act, fewer, full) { is_deducible(act, more, full) }
+
+  prove every partial: Chart {
+    every step: Step {
+      if is_justified(act, fewer, partial, step) { is_justified(act, more, partial, step) }
+    }
+  } by {
+    if step.reason is :only_route(entrance) {
+      prove every route: List<Flight> {
+        if is_open_route(act, more, partial, entrance, route) {
+          is_open_route(act, fewer, partial, entrance, route)
+        }
+      }
+    }
+  }
+
+  prove every partial: Chart {
+    if has_a_step(act, fewer, partial) { has_a_step(act, more, partial) }
+  }
+}
