@@ -1,6 +1,7 @@
 // The line under the chart, which says what's wrong, or else what the selected throw does.
 import ./act { Act, Flight, Hand, beat_of, juggler_of }
 import ./chart { Chart, fate }
+import ./deduction { is_solution }
 import ./journeys
 import ./puzzle { Puzzle }
 import ./wording { place, throw_name }
@@ -10,6 +11,16 @@ pub type Tone = plain | hint | trouble | triumph
 pub data Remark { tone: Tone, text: Text }
 
 pub fn remark(puzzle: Puzzle, throws: Chart, selected: Hand) -> Remark {
+  claim (result.tone == :triumph) == is_solution(puzzle.act, puzzle.clues, throws)
+
+  // It warns of any throw that goes wrong, and never while every throw is right.
+  claim if chart.written_flights(throws)
+      .any(flight => fate(puzzle.act, throws, flight) != :caught) {
+    result.tone == :trouble
+  }
+
+  claim if chart.completes(puzzle.solution, throws) { result.tone != :trouble }
+
   act = puzzle.act
   if puzzle.is_solved_by(throws) {
     return Remark {
@@ -34,6 +45,14 @@ pub fn remark(puzzle: Puzzle, throws: Chart, selected: Hand) -> Remark {
 
 // The selected throw if it goes wrong, or else the earliest one that does.
 fn worst_throw(act: Act, throws: Chart, selected: Hand) -> Flight? {
+  claim if result is some(flight) {
+    chart.flight_from(throws, flight.from) == flight and fate(act, throws, flight) != :caught
+  }
+
+  claim if result is none {
+    every flight in chart.written_flights(throws) { fate(act, throws, flight) == :caught }
+  }
+
   chart.written_flights(throws)
     .filter(flight => fate(act, throws, flight) != :caught)
     .min_by(flight => (flight.from != selected, flight.from))
