@@ -126,6 +126,7 @@ fn without_spares(made: Routine, given: [Clue]) -> List<Clue> {
 
   var kept: List<Clue> = given
   for spare in given.sorted_by(charm) {
+    // A clue goes only if the rest still give the chart.
     invariant are_enough(made, kept)
 
     rest = kept.filter(clue => clue != spare)
@@ -147,7 +148,6 @@ fn true_clues(made: Routine) -> List<Clue> {
   var all = List<Clue>()
   entrances = made.act.entrances()
   for at, entrance in entrances {
-    invariant fits_clues(made.act, made.chart, all)
     invariant every earlier in entrances[..at] {
       every clue: Clue {
         if gives_away(made, earlier.hand, clue) { all.has(clue) }
@@ -214,9 +214,7 @@ fn in_drawn_order(all: [Clue], edit rng: Rng) -> List<Clue> {
   claim every clue: Clue { result.has(clue) == all.has(clue) }
 
   var tickets = all.flat_map(clue => List.filled(charm(clue), clue))
-  prove every clue in all { tickets.has(clue) } by {
-    prove List.filled(charm(clue), clue)[0] == clue
-  }
+  prove every clue in all { tickets.has(clue) }
 
   rng.shuffle(edit tickets)
   var drawn = List<Clue>()

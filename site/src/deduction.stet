@@ -152,8 +152,7 @@ spec fn is_worth_proposing(act: Act, clues: [Clue], options: Options, step: Step
     }
 }
 
-// This may propose too much, but leaves out no forced throw. A throw that every route shares must
-// be in any one route, so one is enough for each prop.
+// This may propose too much, but leaves out no forced throw.
 fn likely_steps(act: Act, clues: [Clue], options: Options) -> List<Step> {
   claim every step: Step {
     if is_worth_proposing(act, clues, options, step) { result.has(step) }
@@ -195,19 +194,29 @@ fn likely_steps(act: Act, clues: [Clue], options: Options) -> List<Step> {
   entrances = act.entrances()
   for at, entrance in entrances {
     invariant every step: Step {
-      if is_worth_proposing(act, clues, options, step) {
-        steps.has(step) or any later in entrances[at..] { step.reason == :only_route(later.hand) }
+      if is_worth_proposing(act, clues, options, step)
+          and (step.reason is not :only_route(_)
+            or any earlier in entrances[..at] { step.reason == :only_route(earlier.hand) }) {
+        steps.has(step)
       }
     }
 
-    route =
-      find_route(act, options, entrance.hand, clues_from(act, clues, entrance.hand)) else continue
-    for flight in route {
-      steps.push(Step { flight, reason: :only_route(entrance.hand) })
-    }
+    steps.append(steps_on_a_route(act, clues, options, entrance.hand))
   }
 
   steps
+}
+
+// A throw that every route shares must be in any one route, so one is enough.
+fn steps_on_a_route(act: Act, clues: [Clue], options: Options, entrance: Hand) -> List<Step> {
+  claim every step: Step {
+    if is_worth_proposing(act, clues, options, step) and step.reason == :only_route(entrance) {
+      result.has(step)
+    }
+  }
+
+  route = find_route(act, options, entrance, clues_from(act, clues, entrance)) else return []
+  route.map(flight => Step { flight, reason: :only_route(entrance) })
 }
 
 // A throw is forced if crossing it out leads to the dead end that its reason names.
@@ -229,10 +238,6 @@ fn is_forced(act: Act, clues: [Clue], options: Options, step: Step) -> Bool {
   (from, landing) = (step.flight.from, step.flight.landing())
   others = without(options, step.flight)
   prove every throw in others[from] { offers(others, Flight { from, throw }) }
-  prove if others[from].first() is some(throw) { offers(others, Flight { from, throw }) }
-  prove every other: Flight {
-    if other.from == from and offers(others, other) { not others[from].is_empty() }
-  }
 
   match step.reason {
     :only_landing => act.must_throw(from) and others[from].is_empty()
@@ -285,7 +290,6 @@ pub fn deduce(act: Act, clues: [Clue], take partial: Chart) -> Chart {
 
   loop {
     decreases partial.count(cell => cell is none)
-    invariant completes(partial, old partial)
     invariant every full: Chart {
       if is_solution(act, clues, full)
           and completes(full, old partial)

@@ -27,9 +27,9 @@ pub spec fn offers(options: Options, flight: Flight) -> Bool {
   flight.from < options.size and options[flight.from].has(flight.throw)
 }
 
-pub spec fn has_no_repeats(throws: [Throw]) -> Bool {
-  every later in 0..throws.size {
-    every earlier in 0..later { throws[earlier] != throws[later] }
+pub spec fn has_no_repeats<T: Equal>(items: [T]) -> Bool {
+  every later in 0..items.size {
+    every earlier in 0..later { items[earlier] != items[later] }
   }
 }
 
@@ -107,11 +107,7 @@ pub fn flights_into(options: Options, hand: Hand) -> List<Flight> {
     result.has(flight) == (offers(options, flight) and flight.landing() == hand)
   }
 
-  claim if every throws in options { has_no_repeats(throws) } {
-    every later in 0..result.size {
-      every earlier in 0..later { result[earlier] != result[later] }
-    }
-  }
+  claim if every throws in options { has_no_repeats(throws) } { has_no_repeats(result) }
 
   claim every from, throws in options {
     every throw in throws {
@@ -121,48 +117,33 @@ pub fn flights_into(options: Options, hand: Hand) -> List<Flight> {
 
   var flights = List<Flight>()
   for from, throws in options {
-    invariant every flight in flights {
-      flight.from < from and offers(options, flight) and flight.landing() == hand
-    }
-
-    invariant every flight: Flight {
-      if flight.from < from and offers(options, flight) and flight.landing() == hand {
-        flights.has(flight)
-      }
-    }
-
-    invariant if every others in options { has_no_repeats(others) } {
-      every later in 0..flights.size {
-        every earlier in 0..later { flights[earlier] != flights[later] }
-      }
-    }
+    invariant are_gathered(options, hand, from, [], flights)
 
     for at, throw in throws {
-      invariant every flight in flights {
-        (flight.from < from or (flight.from == from and throws[..at].has(flight.throw)))
-          and offers(options, flight)
-          and flight.landing() == hand
-      }
-
-      invariant every flight: Flight {
-        if (flight.from < from or (flight.from == from and throws[..at].has(flight.throw)))
-            and offers(options, flight)
-            and flight.landing() == hand {
-          flights.has(flight)
-        }
-      }
-
-      invariant if every others in options { has_no_repeats(others) } {
-        every later in 0..flights.size {
-          every earlier in 0..later { flights[earlier] != flights[later] }
-        }
-      }
+      invariant are_gathered(options, hand, from, throws[..at], flights)
 
       if Flight { from, throw }.landing() == hand { flights.push(Flight { from, throw }) }
     }
   }
 
   flights
+}
+
+// Whether these are the options into the hand from every cell before `from`, and from that one's
+// `tried` throws.
+spec fn are_gathered(
+  options: Options,
+  hand: Hand,
+  from: Int,
+  tried: [Throw],
+  flights: [Flight],
+) -> Bool {
+  (every flight: Flight {
+    flights.has(flight)
+      == (offers(options, flight)
+        and flight.landing() == hand
+        and (flight.from < from or (flight.from == from and tried.has(flight.throw))))
+  }) and if every throws in options { has_no_repeats(throws) } { has_no_repeats(flights) }
 }
 
 // Finds some way for the object in `hand` to reach the finale, such that its throws from here on

@@ -112,7 +112,7 @@ fn combinations(act: Act, choices: [List<Route>], chosen: [Leg]) -> List<Chart> 
 
   choices[0]
     .filter(route => route.all(leg => chosen.all(other => other.to != leg.to)))
-    .flat_map(route => combinations(act, choices[1..], chosen + route))
+    .flat_map(route => combinations(act, choices[1..], chosen + copy route))
 }
 
 fn drawn(act: Act, legs: [Leg]) -> Chart {

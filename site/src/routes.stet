@@ -155,11 +155,9 @@ pub proof fn every_throw_has_a_prop(act: Act, chart: Chart, flight: Flight) {
     act.entering(start) is not none and flights_after(chart, start).has(flight)
   }
 
-  if act.entering(flight.from) is not none {
-    prove flights_after(chart, flight.from).has(flight)
-    return
-  }
+  if act.entering(flight.from) is not none { return }
 
+  // Otherwise an earlier throw came down here, and this one carries its prop on.
   prove every from in 0..flight.from {
     if lands_in(chart, from, flight.from) {
       any start in 0..act.hands() {

@@ -60,6 +60,7 @@ fn try_throws(take bare: Act, edit rng: Rng) -> Routine? {
       }
     }
 
+    // A hand is woken only by a throw to it, so none waits in vain.
     invariant every hand in 0..throws.size {
       if act.must_catch(hand) {
         any thrower in 0..throws.size { lands_in(throws, thrower, hand) }

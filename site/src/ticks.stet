@@ -46,7 +46,6 @@ pub proof fn ticks_and_crosses_are_true(
   claim if standing == :broken { not is_true_from(act, full, journey.entrance.hand, clue) }
 
   routes.routes_only_grow(full, throws, journey.entrance.hand)
-  prove journey.flights.is_prefix_of(routes.flights_after(full, journey.entrance.hand))
 }
 
 // On a chart that can be juggled, no clue is left open.

@@ -43,7 +43,6 @@ proof fn a_clue_is_left(made: Routine, partial: Chart, given: [Clue], unused: [C
     if flights_after(made.chart, entrance)
           .first_where(flight => partial.get(flight.from) is some(none))
         is some(blank) {
-      prove is_in_doubt(made, partial, entrance)
       a_route_is_given_away(made, partial, given, entrance, blank)
     }
   }
@@ -102,7 +101,6 @@ proof fn one_route_fits(
   prop = made.act.entering(entrance) else return
   real = flights_after(made.chart, entrance)
   routes.routes_are_short(made.chart, entrance)
-  prove not real.is_empty()
   prove gives_away(made, entrance, Clue { prop, kind: :whatever, times: real.size })
   prove route.size == real.size
   prove every flight in real {
@@ -136,9 +134,6 @@ proof fn same_catches(act: Act, full: Chart, start: Hand, hand: Hand, route: [Fl
   first = route.first() else return
   routes.routes_go_forward(full, real.landing())
   catches_come_later(act, first.landing(), route[1..])
-  prove flights_after(full, start) == [real] + flights_after(full, real.landing())
-  prove route == [first] + route[1..]
-  prove beat_of(first.landing()) <= beat_of(real.landing())
   if first.landing() == real.landing() {
     same_catches(act, full, real.landing(), first.landing(), route[1..])
   } else {

@@ -17,23 +17,17 @@ proof fn forced_steps_are_proposed(
   flight = step.flight
   match step.reason {
     :only_landing => {
-      if full[flight.from] is some(throw) {
-        prove offers(options, Flight { from: flight.from, throw })
-      }
-
       prove every throw in options[flight.from] {
         offers(options, Flight { from: flight.from, throw })
       }
     }
     :only_thrower => {
-      prove every from in 0..full.size {
-        if chart.flight_from(full, from) is some(other) { offers(options, other) }
-      }
+      // The solution's own throw into that hand is open, so it's this one.
+      prove offers(options, flight)
     }
     :only_route(entrance) => {
       owed = clues.filter(clue => act.entering(entrance) == clue.prop)
       solutions_have_routes(act, options, full, entrance)
-      prove is_fitting_route(act, options, entrance, owed, flights_after(full, entrance))
       prove every route: List<Flight> {
         is_fitting_route(act, options, entrance, owed, route)
           == is_open_route(act, clues, partial, entrance, route)
@@ -65,7 +59,6 @@ proof fn a_step_leads_on(
     }
   } by {
     more_throws_spoil_no_step(act, clues, full, before, partial, step)
-    prove partial.get(step.flight.from) is some(none)
   }
 }
 
@@ -82,40 +75,10 @@ proof fn more_throws_spoil_no_step(
 
   claim is_justified(act, clues, more, step)
 
+  // Writing a right throw never opens another.
   prove every flight: Flight {
     if is_open(act, more, flight) { is_open(act, fewer, flight) }
-  } by {
-    more_throws_open_nothing(act, full, fewer, more, flight)
   }
-
-  if step.reason is :only_route(entrance) {
-    prove every route: List<Flight> {
-      if is_open_route(act, clues, more, entrance, route) {
-        is_open_route(act, clues, fewer, entrance, route)
-      }
-    }
-  }
-}
-
-proof fn more_throws_open_nothing(
-  act: Act,
-  full: Chart,
-  fewer: Chart,
-  more: Chart,
-  flight: Flight,
-) {
-  require is_juggleable(act, full) and completes(full, more) and completes(more, fewer)
-  require is_open(act, more, flight)
-
-  claim is_open(act, fewer, flight)
-
-  prove every from in 0..fewer.size {
-    if chart.lands_in(fewer, from, flight.landing()) {
-      chart.lands_in(more, from, flight.landing()) and chart.lands_in(full, from, flight.landing())
-    }
-  }
-
-  if more[flight.from] is not none { prove chart.flight_from(full, flight.from) == flight }
 }
 
 pub proof fn more_clues_spoil_nothing(
@@ -129,22 +92,4 @@ pub proof fn more_clues_spoil_nothing(
 
   claim if leads_to(act, fewer, full, goal) { leads_to(act, more, full, goal) }
   claim if is_deducible(act, fewer, full) { is_deducible(act, more, full) }
-
-  prove every partial: Chart {
-    every step: Step {
-      if is_justified(act, fewer, partial, step) { is_justified(act, more, partial, step) }
-    }
-  } by {
-    if step.reason is :only_route(entrance) {
-      prove every route: List<Flight> {
-        if is_open_route(act, more, partial, entrance, route) {
-          is_open_route(act, fewer, partial, entrance, route)
-        }
-      }
-    }
-  }
-
-  prove every partial: Chart {
-    if has_a_step(act, fewer, partial) { has_a_step(act, more, partial) }
-  }
 }

@@ -7,12 +7,6 @@ proof fn reaches_only_its_route(act: Act, throws: Chart, journey: Journey, hand:
 
   routes.routes_are_unbroken(throws, journey.entrance.hand)
   routes.visits_are_landings(throws, journey.entrance.hand)
-  spec route = flights_after(throws, journey.entrance.hand)
-  prove every i, flight in journey.flights {
-    flight == route[i] and visits(throws, journey.entrance.hand, flight.landing())
-  }
-
-  prove every flight in journey.flights { visits(throws, journey.entrance.hand, flight.from) }
 }
 
 proof fn reaches_all_its_route(act: Act, full: Chart, throws: Chart, journey: Journey, hand: Hand) {
@@ -25,7 +19,4 @@ proof fn reaches_all_its_route(act: Act, full: Chart, throws: Chart, journey: Jo
   nothing_is_dropped(act, full, throws, journey)
   routes.routes_are_unbroken(throws, journey.entrance.hand)
   routes.visits_are_landings(throws, journey.entrance.hand)
-  if journey.flights.find_where(flight => flight.landing() == hand) is some(i) {
-    prove i == journey.flights.size - 1 or journey.flights[i + 1].from == hand
-  }
 }
