@@ -15,10 +15,20 @@ part proofs/composer
 
 const drafts = 4
 
+// Whether the chart could no longer be deduced without this clue.
+pub spec fn is_needed(act: Act, given: [Clue], full: Chart, clue: Clue) -> Bool {
+  not is_deducible(act, given.filter(other => other != clue), full)
+}
+
+pub spec fn has_no_spares(act: Act, given: [Clue], full: Chart) -> Bool {
+  every clue in given { is_needed(act, given, full, clue) }
+}
+
 // Picks the neatest of a few drafts. The same seed always gives the same puzzle.
 pub fn compose(venue: Venue, seed: Int) -> Puzzle {
   // The recursion is in `find_route`, which goes only as deep as the act has beats.
   claim never panics except ["deep recursion"]
+  claim has_no_spares(result.act, result.clues, result.solution)
 
   var rng = random.stream(seed, Int(venue))
   var best = draft(venue, edit rng)
@@ -39,11 +49,14 @@ fn clutter(made: Puzzle) -> Int {
 }
 
 fn draft(venue: Venue, edit rng: Rng) -> Puzzle {
+  claim has_no_spares(result.act, result.clues, result.solution)
+
   made = routine.improvise(venue, edit rng)
   needed = without_spares(made, enough_clues(made, edit rng))
   spec unsorted = needed
   given = needed.sorted_by(clue => -charm(clue))
   proof deduction.more_clues_spoil_nothing(made.act, unsorted, given, made.chart, made.chart)
+  proof fewer_clues_are_still_needed(made, unsorted, given)
   Puzzle.of(made.act, given) else panic("the clues were chosen so that the chart can be deduced")
 }
 
@@ -122,14 +135,20 @@ fn props_in_doubt(made: Routine, partial: Chart) -> List<Prop> {
 fn without_spares(made: Routine, given: [Clue]) -> List<Clue> {
   proved require are_enough(made, given)
 
-  claim are_enough(made, result)
+  claim are_enough(made, result) and has_no_spares(made.act, result, made.chart)
 
   var kept: List<Clue> = given
-  for spare in given.sorted_by(charm) {
+  spares = given.sorted_by(charm)
+  for at, spare in spares {
+    invariant every clue in kept {
+      spares[at..].has(clue) or is_needed(made.act, kept, made.chart, clue)
+    }
+
     // A clue goes only if the rest still give the chart.
     invariant are_enough(made, kept)
 
     rest = kept.filter(clue => clue != spare)
+    proof fewer_clues_are_still_needed(made, kept, rest)
     if deduce(made.act, rest, chart.blank(made.act)) == made.chart { kept = rest }
   }
 

@@ -149,3 +149,19 @@ proof fn catches_come_later(act: Act, hand: Hand, route: [Flight]) {
 
   if route.first() is some(first) { catches_come_later(act, first.landing(), route[1..]) }
 }
+
+proof fn fewer_clues_are_still_needed(made: Routine, more: [Clue], fewer: [Clue]) {
+  require every clue in fewer { more.has(clue) }
+
+  claim every clue in fewer {
+    if is_needed(made.act, more, made.chart, clue) { is_needed(made.act, fewer, made.chart, clue) }
+  } by {
+    deduction.more_clues_spoil_nothing(
+      made.act,
+      fewer.filter(other => other != clue),
+      more.filter(other => other != clue),
+      made.chart,
+      made.chart,
+    )
+  }
+}
