@@ -25,6 +25,22 @@ test "a prop is in the hand that the chart says, on each of its beats" {
   }
 }
 
+test "in the largest acts too, each prop is in the hand or on the head that the chart says" {
+  set_time_limit(120s)
+  for seed in 1..=3 {
+    made = composer.compose(:circus, seed)
+    score = Score { act: made.act, journeys: journeys.all(made.act, made.solution) }
+    for prop, journey in score.journeys {
+      for hand in [journey.entrance.hand] + journey.flights.map(flight => flight.landing()) {
+        (beat, juggler) = (hand / 2, Juggler.all[hand % 2])
+        grip = if beat == 12 { Grip.head } else { [Grip.right, :left][beat % 2] }
+        time = F64(beat)
+        expect distance(place_of(score, prop, time), score.palm(juggler, grip, time)) < 16.0
+      }
+    }
+  }
+}
+
 test "a tossed prop starts in the audience" {
   score = score_of(small_chart())
   expect place_of(score, 2, curtain_up).y > floor

@@ -1,6 +1,6 @@
 import test_tabs { css, open_tab }
 import ./composer
-import ./player { cell, put, remark, solve_first_act }
+import ./player { cell, put, remark, solve_first_act, type_chart }
 import ./reader
 import ./venues { Venue }
 
@@ -74,11 +74,7 @@ test "at each venue, the sentences on the page lead to one chart, and it wins" {
     sentences = tab.texts(css(".sentence"))
     charts = reader.charts_that_fit(composer.compose(venue, 9999).act, sentences)
     expect charts.size == 1
-    for hand, written in charts[0] {
-      throw = written else continue
-      put(tab, hand, "{if throw.is_pass { "Pass" } else { "Throw" }} {throw.height}")
-    }
-
+    type_chart(tab, charts[0])
     expect remark(tab).starts_with("Bravo!") and tab.texts(css(".kept .sentence")) == sentences
     tab.close()
   }

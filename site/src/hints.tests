@@ -19,6 +19,12 @@ test "each reason has its own nudge" {
   expect nudge_on("1p . 2 2 . .", "2p 3 1p . . .") is none
 }
 
+test "a nudge names the prop whose routes force the throw" {
+  made = composer.compose(:street, 2)
+  expect hint_for(made, chart.blank(made.act))?.nudge(made.act)
+    == "Try each route for the ring. All that fit have the same throw from Ida on beat 4."
+}
+
 test "whatever right throws are written, there's a hint, and no clue shows as broken" {
   set_time_limit(120s)
   var rng = random.new(1)

@@ -4,6 +4,7 @@
 //   Ida    ring 1p   rest  2          2    | club   teapot
 //   Otto   club 2p   3     teapot 1p  rest | ring   rest
 import test_tabs { BrowserTab, css }
+import ./chart { Chart }
 
 // Hands are numbered down each column in turn, so Ida's are even and Otto's are odd.
 pub fn cell(hand: Int) -> Text { css("#hand-{hand}") }
@@ -25,4 +26,13 @@ pub fn solve_first_act(tab: BrowserTab) {
   put(tab, 4, "Throw 2")
   put(tab, 5, "Pass 1")
   put(tab, 6, "Throw 2")
+}
+
+pub fn type_chart(tab: BrowserTab, throws: Chart) {
+  for hand, written in throws {
+    throw = written else continue
+    tab.click(cell(hand))
+    tab.press("{throw.height}")
+    if throw.is_pass { tab.press("p") }
+  }
 }

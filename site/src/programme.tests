@@ -1,5 +1,6 @@
 import test_tabs { BrowserTab, css, open_tab }
-import ./player { cell, cells, put, remark, solve_first_act }
+import ./player { cell, cells, put, remark, solve_first_act, type_chart }
+import ./samples { written }
 
 with test_tabs
 
@@ -40,6 +41,20 @@ test "the programme marks what's begun and what's solved" {
   expect tab.is_visible("Street Corner act 1, solved")
     and tab.is_visible("Street Corner act 2, begun")
   expect tab.count(css(".ticket.new")) == 18
+}
+
+test "only the right chart marks an act as solved, and starting over doesn't unmark it" {
+  tab = open_tab("/")
+  type_chart(tab, written("2 . 2 2 . .", "1 3 1p . . ."))
+  expect remark(tab).starts_with("That can be juggled")
+  tab.click("Programme")
+  expect tab.is_visible("Street Corner act 1, begun")
+  tab.click("Close")
+  tab.click("Start over")
+  solve_first_act(tab)
+  tab.click("Start over")
+  tab.click("Programme")
+  expect tab.is_visible("Street Corner act 1, solved")
 }
 
 test "a surprise is an act that isn't on the programme" {

@@ -12,6 +12,15 @@ test "a hint points at a cell first, and fills it in when asked again" {
   expect cells(tab) == ["", "", "", "", "1p", ""] and tab.count(css(".hinted")) == 0
 }
 
+test "a hint that points at the catch selects the throw that it fills in" {
+  tab = open_tab("/")
+  put(tab, 1, "Pass 2")
+  tab.click("Hint")
+  expect tab.count(css(".hinted[data-hand='3']")) == 1
+  tab.click("Show me")
+  expect remark(tab) == "Ida on beat 1 passes the ring to Otto on beat 2."
+}
+
 test "a wrong throw is pointed out, and can be erased" {
   tab = open_tab("/")
   put(tab, 0, "Throw 2")
