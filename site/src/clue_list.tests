@@ -33,6 +33,16 @@ test "a clue is crossed as soon as it's broken, and ticked when its prop is home
   expect tab.count(css("li.kept")) == 3
 }
 
+test "a clue keeps its tick when another throw collides with its prop's last catch" {
+  tab = open_tab("/")
+  put(tab, 1, "Pass 2")
+  put(tab, 4, "Throw 2")
+  put(tab, 5, "Pass 2")
+  expect tab.texts(css(".hand.collides")) == ["2", "2p"]
+  expect tab.texts(css(".kept .sentence"))
+    == ["The club never flew higher than 2.", "The club was with Ida in the finale."]
+}
+
 test "a kept clue is drawn with a tick, and a broken one with a cross" {
   tab = open_tab("/")
   put(tab, 1, "Pass 2")

@@ -73,7 +73,7 @@ pub fn are_all_true(act: Act, chart: Chart, clues: [Clue]) -> Bool {
 pub type Standing = open | kept | broken
 
 // How a clue stands on a chart that may be half filled, given its prop's throws so far. It's
-// broken as soon as those throws contradict it, but is kept only once the prop is in the finale.
+// broken once its count is too high or its beat has passed, and otherwise waits for the finale.
 pub fn Clue.standing(self, act: Act, flights: [Flight]) -> Standing {
   // A tick or a cross is right on every chart where the prop begins with these throws.
   claim every full: Chart {
