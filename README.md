@@ -7,6 +7,7 @@ that fits, and then watch the act.
 
     stet run --watch    # serves it at http://127.0.0.1:8080
     stet release        # writes the site to site/dist
+    sh .ci/run          # proves and tests it, which needs node and Chromium
 
 It's written in Stet, whose pages are experimental. It has been tried only in Chromium.
 
@@ -30,50 +31,81 @@ It's written in Stet, whose pages are experimental. It has been tried only in Ch
 
 The brief left some things open, and these were our choices. Rests are printed on the chart, so
 every other hand is busy. "Crossed over" means passed to the other juggler. Clues don't count the
-spectator's toss as a throw. A solved chart is locked until it's undone or started over.
+spectator's toss as a throw. A solved chart is locked until it's undone or started over. A clue is
+judged by its own prop's throws, so it keeps its tick if another throw collides with that prop's
+catch in the finale.
 
 ## What's proved
 
-- **Every puzzle has exactly one chart** that obeys the rules and its clues (`puzzle.stet`). This is
-  checked each time a puzzle is made, by a solver that's proved never to rule out a chart that fits.
-  That the composer always finds enough clues to pass the check is only tested.
+- **Every puzzle has exactly one chart** that obeys the rules and its clues. Each clue is about one
+  prop that's in the act, and no two props share a name (`puzzle.stet`).
+- **You never have to guess.** Whichever right throws are written, some blank is forced, for one of
+  the three reasons that hints give (`puzzle.stet`).
+- **The composer never runs out of clues or panics,** at any venue and for any seed, and it leaves no
+  clue that the deduction could do without (`composer.stet`). The proof leaves out running out of
+  stack or memory. It also doesn't say that the search for a lively routine ends, which is only
+  tested.
 - **A chart counts as solved exactly when** it obeys the rules and the clues (`puzzle.stet`).
-- **In a chart that obeys the rules,** two props are never in one hand on the same beat, and
-  whatever is thrown ends in a hand of the finale (`routes.stet`).
+- **In a chart that obeys the rules,** two props are never in one hand on the same beat, every throw
+  carries a prop that entered the act, and whatever is thrown ends in the finale (`routes.stet`).
 - **A throw is judged to collide exactly when** its hand also gets another throw, or a prop that's
-  entering the act. So both throws of a collision are (`chart.stet`). Painting them red is only tested.
-- **A hint never misleads.** A throw that it fills in is the solution's, and one that it calls wrong
-  isn't (`hints.stet`). That there's always a hint to give is only tested.
+  entering the act. So both throws of a collision are (`chart.stet`).
+- **Each prop's journey follows the written throws,** up to the first that goes wrong, and says how
+  it ends. The stage performs these journeys. A prop is placed only in a hand that its throws lead
+  to, and in every such hand while the chart can still be finished (`journeys.stet`).
+- **A ticked clue is true, and a crossed one is false,** however the blanks are filled in. A clue is
+  never crossed while its own prop's throws are right, and none is left open on a chart that can be
+  juggled (`ticks.stet`). How early a cross appears is only tested.
+- **There's a hint until the chart is solved, and it never misleads.** A throw that it fills in is
+  the solution's, and its reason is true. One that it calls wrong isn't the solution's (`hints.stet`).
+- **The line under the chart** cheers exactly when the chart is solved. It warns of a collision or a
+  fall, and never warns while every throw is right (`commentary.stet`). Its words are only tested.
 
-The proofs take each clue to mean what `Kind.includes` counts. That this is what its sentence says
-is only tested.
+The proofs stop at the views and at the words. No claim says what's drawn, or that a view passes a
+rule the right values. They take each clue to mean what `Kind.includes` counts, and each hand to do
+what `Act.must_throw` and `Act.must_catch` say.
 
 ## What's only tested
 
-- A search of every possible chart, which shares no code with the solver, finds one answer to each
-  of 25 puzzles. It's too slow for the Big Top.
-- The ticks, crosses and counts beside the clues, and the sentence under the chart.
+- **That the sentences say what the clues mean.** `reader.stet` shares no rules with the clues or the
+  solver. It reads the sentences as English, tries every route, and has to find just the puzzle's
+  chart. The tests do that for the programme, for a sample of other acts, and from the page itself at
+  each venue. `slow/every_act.stet` does it for all 39,996 acts, and all of them pass. It takes about
+  ten minutes, so run it by hand after a change to the composer, the clues or the wording.
+- **That both throws of a collision turn red.** `test/paint.mjs` reads the pixels in Chromium. No
+  other color on the screen is checked.
+- A second search, cell by cell, finds one answer to each of 25 smaller puzzles.
+- That the page lists every clue under its prop, with the right tick, cross or count, and draws each
+  prop in its own hands. The words of a hint.
 - The drawing of the chart, and the pad, keys, dragging, touch, undo, saving, two tabs and addresses.
 - On stage, each prop is in the hand that the chart says, and never jumps or leaves the picture.
 - The band's notes. Nobody has listened to them yet, and no person has tried how hard
   the puzzles are.
 
+## What's checked as it runs
+
+A saved chart is ignored unless its throws could have been written on its act. That test is proved
+(`chart.belongs_to`), and that the page applies it is tested. Outside the composer, an index or a sum
+that isn't proved safe is checked as it runs.
+
 ## The code
 
-It's all in `site/src`.
+It's all in `site/src`, with the longer lemmas in `site/src/proofs`.
 
 | Files | What they have |
 |-|-|
-| `act`, `chart`, `routes`, `clues`, `journeys` | The rules, and what becomes of each prop |
+| `act`, `chart`, `routes`, `clues`, `journeys`, `ticks` | The rules, and what becomes of each prop |
 | `options`, `deduction`, `puzzle`, `hints` | The solver and its proof |
 | `props`, `venues`, `routine`, `composer`, `billing` | Making a puzzle from a seed |
 | `wording`, `commentary`, `geometry`, `layout`, `choreography`, `music` | Words, positions and notes, as plain functions |
 | `game`, `progress`, `sketch`, `prompter`, `keys`, `show`, `band` | The page's state |
 | `app`, `board`, `cells`, `arcs`, `playhead`, `pad`, `clue_list`, `programme`, `help` | The chart, and what's around it |
 | `stage`, `scenery`, `figures`, `prop_art` | The theatre |
+| `reader` | A second solver, for the tests alone |
 
 A saved chart or a shared address names its puzzle by a seed. A change to the composer changes those
-puzzles, so it needs a new storage key in `progress.stet`. A test notices such a change.
+puzzles, so it needs a new storage key in `progress.stet`. A test notices such a change, by
+comparing the props, rests, charts and clues of 24 acts with `pinned_acts.txt`.
 
 The page uses Stet's look, icons, dialogs, tooltips, shortcuts and undo. It leaves out
 `extra/data_table` and its grid, because the chart isn't rows of records: its cells sit on a drawing,
