@@ -1,6 +1,6 @@
 // The puzzle that's being played, and the player's chart.
 import router
-import extra/undo
+import extra/undo { History }
 import ./act { Flight, Hand, Throw }
 import ./billing { Billing }
 import ./chart { Chart }
@@ -27,7 +27,17 @@ pub live throws: Chart = if progress.chart_of(@bill) is some(saved)
 var chosen: Size = 0
 pub live selected: Size = if @act.must_throw(@chosen) { @chosen } else { 0 }
 
-var history = undo.History<Chart>.new()
+// This tab's steps on one act, and the chart that they led to.
+data Trail { history: History<Chart>, end: Chart }
+
+var trails = Map<Billing, Trail>()
+
+// Once another tab has changed the chart, Undo would wipe out its work.
+live history = if @trails.get(@bill) is some(trail) and trail.end == @throws {
+  trail.history
+} else {
+  History<Chart>.new()
+}
 
 pub live all_journeys = journeys.all(@act, @throws)
 pub live is_solved = @puzzle.is_solved_by(@throws)
@@ -43,13 +53,6 @@ task begin_act {
 
   // The address always names the act, so that it can be sent to a friend.
   if router.query("act") != @bill.id() { router.replace("?act={@bill.id()}") }
-}
-
-// Undo mustn't bring back another act's chart, or wipe out what another tab has done.
-task forget_history {
-  restart on @bill, progress.outside_changes
-
-  @history.clear()
 }
 
 pub fn open(other: Billing) { router.push("?act={other.id()}") }
@@ -94,18 +97,22 @@ pub fn start_over() { record(chart.blank(@act)) }
 
 fn record(changed: Chart) {
   if changed == @throws { return }
-  @history.record(@throws)
-  save(changed)
+  var steps = copy @history
+  steps.record(@throws)
+  save(changed, steps)
 }
 
 pub fn undo_step() {
-  var earlier = copy @throws
-  if @history.undo(edit earlier) { save(earlier) }
+  var earlier = copy @throws, steps = copy @history
+  if steps.undo(edit earlier) { save(earlier, steps) }
 }
 
 pub fn redo_step() {
-  var later = copy @throws
-  if @history.redo(edit later) { save(later) }
+  var later = copy @throws, steps = copy @history
+  if steps.redo(edit later) { save(later, steps) }
 }
 
-fn save(changed: Chart) { progress.save(@bill, changed, @puzzle.is_solved_by(changed)) }
+fn save(changed: Chart, take steps: History<Chart>) {
+  @trails[@bill] = Trail { history: steps, end: changed }
+  progress.save(@bill, changed, @puzzle.is_solved_by(changed))
+}

@@ -8,10 +8,7 @@ import ./chart { Chart }
 data Progress { charts: Map<Text, Chart> = Map(), solved: List<Text> = [], last_played: Text = "" }
 Progress is Json
 
-// This goes up whenever another tab saves.
-pub var outside_changes = 0
-
-live saved = storage.slot("progress", Progress {}, on.outside_change: @outside_changes += 1)
+live saved = storage.slot("progress", Progress {})
 
 pub fn chart_of(bill: Billing) -> Chart? { @saved.value.charts.get(bill.id()) }
 
