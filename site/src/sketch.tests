@@ -66,3 +66,21 @@ test "resting the pointer on a number shows where it would land" {
   tab.hover("Undo")
   expect tab.count(css(".aimed-at")) == 0
 }
+
+test "a drag that's under way when Back changes the act writes nothing there" {
+  tab = open_tab("/?act=street-2")
+  tab.click("Programme")
+  tab.click("Street Corner act 1, new")
+  start_drag(tab, 0, 4)
+  tab.back()
+  tab.pointer_up()
+  expect cells(tab).all(written => written == "")
+}
+
+test "a number that the pointer rested on at the win isn't sketched on the next act" {
+  tab = open_tab("/")
+  tab.hover("Pass 3")
+  for key in "1 p f 3 left 2 p f 2 down 1 p f 2".words() { tab.press(key) }
+  tab.click("Next act")
+  expect tab.count(css(".sketch")) == 0
+}
