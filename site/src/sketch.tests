@@ -84,3 +84,43 @@ test "a number that the pointer rested on at the win isn't sketched on the next 
   tab.click("Next act")
   expect tab.count(css(".sketch")) == 0
 }
+
+type Sketching = dragging | resting_on_a_number
+type Interruption = going_back | winning
+
+test "a sketch ends when its chart goes or is won, and leaves nothing behind" {
+  set_time_limit(120s)
+  for sketching in Sketching.all {
+    for interruption in Interruption.all { expect_sketch_to_end(sketching, interruption) }
+  }
+}
+
+fn expect_sketch_to_end(sketching: Sketching, interruption: Interruption) {
+  tab = open_tab("/?act=street-2", browser: "{sketching.name}-{interruption.name}")
+  tab.click("Programme")
+  tab.click("Street Corner act 1, new")
+
+  // This leaves just the last throw to write, and either sketch tries a wrong one there.
+  for key in "1 p f 3 left 2 p f 2 down 1 p f".words() { tab.press(key) }
+  match sketching {
+    :dragging => start_drag(tab, 6, 9)
+    :resting_on_a_number => tab.hover("Pass 1")
+  }
+
+  expect tab.count(css(".sketch")) == 1
+  match interruption {
+    :going_back => tab.back()
+    :winning => tab.press("2")
+  }
+
+  expect tab.count(css(".sketch, .thread")) == 0
+  before = cells(tab)
+  tab.point_at(spot(9), 20.0, 20.0)
+  if sketching == :dragging { tab.pointer_up() }
+  expect cells(tab) == before
+
+  // It doesn't come back when the chart is open to changes again.
+  if interruption == :winning { tab.press("ctrl+z") } else { tab.forward() }
+  expect tab.count(css(".sketch, .thread")) == 0
+  tab.close()
+}
