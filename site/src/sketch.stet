@@ -10,12 +10,18 @@ pub data Drag { from: Size, pointer: Int, at: Point }
 pub var drag: Drag? = none
 var hovered: Throw? = none
 
-pub live flight: Flight? = if game.is_solved {
-  none
-} else if @drag is some(drag) {
+pub live flight: Flight? = if @drag is some(drag) {
   layout.flight_toward(game.act, drag.from, drag.at)
 } else {
   @hovered.map(throw => Flight { from: game.selected, throw })
+}
+
+// The circle or the number under the pointer may be removed, and then never hears it leave.
+task forget_sketch {
+  restart on game.bill, game.is_solved
+
+  @drag = none
+  @hovered = none
 }
 
 pub fn hover(throw: Throw?) { @hovered = throw }
