@@ -41,3 +41,15 @@ test "keys erase, undo and redo" {
   press_each(tab, "ctrl+shift+z")
   expect cells(tab)[0] == "3"
 }
+
+fn hold(tab: BrowserTab, key: Str, repeats: Int) {
+  tab.key_down(key)
+  for _ in 0..repeats { tab.key_repeat(key) }
+  tab.key_up(key)
+}
+
+test "holding H down gives one nudge, and not the whole answer" {
+  tab = open_tab("/")
+  hold(tab, "h", 15)
+  expect cells(tab) == ["", "", "", "", "", ""] and tab.is_visible("Show me")
+}
