@@ -53,3 +53,37 @@ test "holding H down gives one nudge, and not the whole answer" {
   hold(tab, "h", 15)
   expect cells(tab) == ["", "", "", "", "", ""] and tab.is_visible("Show me")
 }
+
+// The page, and how far back Undo goes, after a throw is written and then the key is held.
+fn after_holding(key: Str, repeats: Int) -> List<Text> {
+  tab = open_tab("/", browser: "{key} {repeats}")
+  press_each(tab, "3")
+  hold(tab, key, repeats)
+  held = tab.screen()
+  press_each(tab, "ctrl+z")
+  undone = tab.screen()
+  tab.close()
+  [held, undone]
+}
+
+test "any key that doesn't walk over the chart or its history acts once, however long it's held" {
+  set_time_limit(120s)
+  for key in "a b c d e g h i j k l m n o p q r s t u v w x y z 1 2 3 4 5 backspace delete".words() {
+    expect after_holding(key, 1) == after_holding(key, 0)
+  }
+}
+
+test "the keys that walk go on while they're held" {
+  tab = open_tab("/")
+  hold(tab, "right", 1)
+  expect tab.is_focused(cell(6))
+  press_each(tab, "left left 2 right 1 left")
+  hold(tab, "f", 1)
+  expect tab.is_focused(cell(6))
+  tab.key_down("control")
+  hold(tab, "z", 1)
+  expect cells(tab) == ["", "", "", "", "", ""]
+  tab.key_down("shift")
+  hold(tab, "z", 1)
+  expect cells(tab) == ["2", "", "", "1", "", ""]
+}
