@@ -47,6 +47,9 @@ var listener = shortcuts.Listener()
 pub fn press(event: KeyEvent) {
   if event.key == "Escape" { sketch.cancel() }
   chosen = @listener.press(event, @commands + @plain_keys) else return
+
+  // A key that's held down may walk on, but mustn't ask for hint after hint, or flick to and fro.
+  if event.repeat and chosen is not (:move(_) | :follow | :undo | :redo) { return }
   match chosen {
     :write(height) => game.write_selected(Throw { height })
     :toggle_pass => game.toggle_pass()
