@@ -1,4 +1,4 @@
-import test_tabs { BrowserTab, open_tab }
+import test_tabs { BrowserTab, css, open_tab }
 import ./player { cell, cells, remark }
 
 with test_tabs
@@ -86,4 +86,19 @@ test "the keys that walk go on while they're held" {
   tab.key_down("shift")
   hold(tab, "z", 1)
   expect cells(tab) == ["2", "", "", "1", "", ""]
+}
+
+// Whether all of the cell shows, between the jugglers' names and the chart's right edge.
+fn is_in_view(tab: BrowserTab, hand: Int) -> Bool {
+  box = tab.bounding_box(css("#cell-{hand}"))
+  name = tab.bounding_box(css(".name-ida"))
+  chart = tab.bounding_box(css("#chart"))
+  name.x + name.width <= box.x and box.x + box.width <= chart.x + chart.width
+}
+
+test "in a narrow window, the arrows can bring the end of the finale into view" {
+  tab = open_tab("/?act=circus-1")
+  tab.resize(600, 800)
+  for _ in 0..13 { tab.press("right") }
+  expect is_in_view(tab, 24)
 }
