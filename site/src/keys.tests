@@ -102,3 +102,39 @@ test "in a narrow window, the arrows can bring the end of the finale into view" 
   for _ in 0..13 { tab.press("right") }
   expect is_in_view(tab, 24)
 }
+
+fn focused_hand(tab: BrowserTab) -> Int {
+  tab.attribute(css(".cell:has(:focus)"), "data-hand")?.to_int() else panic("a cell has no number")
+}
+
+test "at any width, the arrows show every cell, and each circle that they move to shows whole" {
+  set_time_limit(120s)
+  for (act, width) in [("street-1", 320), ("fair-1", 320), ("hall-1", 390), ("circus-1", 600)] {
+    tab = open_tab("/?act={act}")
+    tab.resize(width, 800)
+    tab.focus(cell(0))
+    hands = tab.count(css(".cell"))
+    var unseen = List.filled_by(hands, hand => hand)
+    for (key, times) in [("right", hands / 2), ("down", 1), ("left", hands / 2)] {
+      for _ in 0..times {
+        before = focused_hand(tab)
+        tab.press(key)
+        after = focused_hand(tab)
+        if before != after { expect is_in_view(tab, after) }
+        unseen.retain(hand => not is_in_view(tab, hand))
+      }
+    }
+
+    expect unseen == []
+    tab.close()
+  }
+}
+
+test "following a throw into the finale shows where it lands" {
+  tab = open_tab("/?act=circus-1")
+  tab.resize(390, 800)
+  tab.press_in(cell(14), "5")
+  expect not is_in_view(tab, 24)
+  tab.press("f")
+  expect is_in_view(tab, 24) and tab.is_focused(cell(14))
+}
