@@ -61,10 +61,11 @@ pub fn select(hand: Hand) {
   if @act.must_throw(hand) { @chosen = hand }
 }
 
-// Selects a cell and gives it the focus, which also scrolls it into view.
+// Brings a cell into view, and moves the selection and the focus there if it takes a throw.
 pub fn go_to(hand: Hand) {
   select(hand)
   Window.focus("hand-{@selected}")
+  Window.scroll_into_view("cell-{min(hand, @act.hands() - 1)}")
 }
 
 pub fn follow() {

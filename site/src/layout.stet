@@ -56,7 +56,8 @@ pub fn toss(act: Act, hand: Hand) -> Curve {
 
 pub type Direction = left | right | up | down
 
-// The nearest cell that takes a throw in that direction, or the same one if there's none.
+// The nearest cell that takes a throw in that direction. To the right of the last comes the end of
+// the finale, since there's no other way to scroll to that by keyboard. Other edges stop the move.
 pub fn neighbor(act: Act, from: Hand, direction: Direction) -> Hand {
   row = match direction {
     :left | :right => juggler_of(from)
@@ -69,7 +70,7 @@ pub fn neighbor(act: Act, from: Hand, direction: Direction) -> Hand {
       .filter(hand => act.must_throw(hand))
       .filter(hand => (direction != :left or hand < from) and (direction != :right or hand > from))
       .min_by(hand => (beat_of(hand) - beat_of(from)).abs())
-    else from
+    else if direction == :right { hand_at(row, columns(act) - 1) } else { from }
 }
 
 // The throw that lands in the cell at this point, if the act allows one that does.
