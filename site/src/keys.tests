@@ -138,3 +138,10 @@ test "following a throw into the finale shows where it lands" {
   tab.press("f")
   expect is_in_view(tab, 24) and tab.is_focused(cell(14))
 }
+
+test "after H, Space doesn't take the selection away from the hint" {
+  tab = open_tab("/")
+  tab.focus(cell(0))
+  press_each(tab, "h space 1 p")
+  expect cells(tab) == ["", "", "", "", "1p", ""]
+}
