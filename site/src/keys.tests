@@ -145,3 +145,30 @@ test "after H, Space doesn't take the selection away from the hint" {
   press_each(tab, "h space 1 p")
   expect cells(tab) == ["", "", "", "", "1p", ""]
 }
+
+table Key | press: Str {
+  one     | "1"
+  two     | "2"
+  pass    | "p"
+  erase   | "backspace"
+  follow  | "f"
+  hint    | "h"
+  undo    | "ctrl+z"
+  left    | "left"
+  right   | "right"
+  up      | "up"
+  down    | "down"
+}
+
+type Keystrokes = List<Key> where it.size <= 12
+
+test "whatever is typed, the focus stays on the circle that a number would go in" (
+  keys: Keystrokes,
+) {
+  tab = open_tab("/")
+  tab.focus(cell(0))
+  for key in keys {
+    tab.press(key.press)
+    expect tab.is_focused(css(".hand[tabindex='0']"))
+  }
+}
