@@ -62,9 +62,9 @@ pub fn select(hand: Hand) {
 }
 
 // Brings a cell into view, and moves the selection and the focus there if it takes a throw.
-pub fn go_to(hand: Hand) {
+pub fn go_to(hand: Hand, moves_focus: Bool = true) {
   select(hand)
-  Window.focus("hand-{@selected}")
+  if moves_focus { Window.focus("hand-{@selected}") }
   Window.scroll_into_view("cell-{min(hand, @act.hands() - 1)}")
 }
 

@@ -56,7 +56,7 @@ pub fn press(event: KeyEvent) {
     :erase => game.erase()
     :move(direction) => game.go_to(layout.neighbor(game.act, game.selected, direction))
     :follow => game.follow()
-    :hint => prompter.ask()
+    :hint => prompter.ask(moves_focus: true)
     :play => show.toggle()
     :undo => game.undo_step()
     :redo => game.redo_step()

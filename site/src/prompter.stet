@@ -10,24 +10,20 @@ task forget_hint {
   @hint = none
 }
 
-pub fn ask() {
+// The hint's key takes the focus along with the selection. Its button keeps it, for a second press.
+pub fn ask(moves_focus: Bool = false) {
   match @hint {
-    none => nudge()
+    none => {
+      @hint = hints.hint_for(game.puzzle, game.throws)
+      if @hint is some(hint) { game.go_to(hint.hand(), moves_focus: moves_focus) }
+    }
     some(:mistake(flight)) => {
-      game.select(flight.from)
+      game.go_to(flight.from, moves_focus: moves_focus)
       game.erase()
     }
     some(:forced(step)) => {
-      game.select(step.flight.from)
+      game.go_to(step.flight.from, moves_focus: moves_focus)
       game.write(step.flight)
     }
-  }
-}
-
-fn nudge() {
-  @hint = hints.hint_for(game.puzzle, game.throws)
-  if @hint is some(hint) {
-    game.select(hint.hand())
-    Window.scroll_into_view("cell-{hint.hand()}")
   }
 }
