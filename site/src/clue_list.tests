@@ -33,14 +33,26 @@ test "a clue is crossed as soon as it's broken, and ticked when its prop is home
   expect tab.count(css("li.kept")) == 3
 }
 
-test "a clue keeps its tick when another throw collides with its prop's last catch" {
+test "a prop's clues lose their ticks while another throw collides with its last catch" {
   tab = open_tab("/")
   put(tab, 1, "Pass 2")
   put(tab, 4, "Throw 2")
   put(tab, 5, "Pass 2")
   expect tab.texts(css(".hand.collides")) == ["2", "2p"]
+  expect tab.texts(css(".kept .sentence, .tally")) == []
+  expect tab.texts(css(".broken .sentence")) == ["The teapot was thrown by Ida just once."]
+  tab.click("Erase")
   expect tab.texts(css(".kept .sentence"))
     == ["The club never flew higher than 2.", "The club was with Ida in the finale."]
+}
+
+test "a prop that flies past the end isn't counted as being in the finale" {
+  tab = open_tab("/")
+  put(tab, 1, "Pass 2")
+  put(tab, 4, "Throw 1")
+  put(tab, 6, "Throw 3")
+  expect remark(tab).ends_with("is still in the air when the curtain falls.")
+  expect tab.texts(css("li:has(.tally)")) == []
 }
 
 test "a kept clue is drawn with a tick, and a broken one with a cross" {
