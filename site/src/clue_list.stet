@@ -5,6 +5,7 @@ import ./clues { Clue, Standing }
 import ./game
 import ./journeys { Journey }
 import ./prop_art { PropIcon }
+import ./ticks
 import ./wording
 
 pub view ClueList() {
@@ -33,8 +34,8 @@ fn origin(entrance: Entrance) -> Text {
 }
 
 view ClueLine(clue: Clue, journey: Journey) {
-  live standing = clue.standing(game.act, journey.flights)
-  live so_far = clues.tally(game.act, clue.kind, journey.flights)
+  live standing = ticks.standing_of(game.act, journey, clue)
+  live so_far = ticks.count_so_far(game.act, journey, clue)
 
   <li class={@standing.name}>
     <Mark standing={@standing}/>

@@ -36,6 +36,14 @@ pub fn Kind.includes(self, act: Act, flight: Flight) -> Bool {
   }
 }
 
+// Whether it speaks of where the prop arrived, rather than of how it was thrown.
+pub fn Kind.is_about_a_catch(self) -> Bool {
+  match self {
+    :landing_on(_) | :landing_in(_) | :ending_with(_) | :ending_from(_) => true
+    :whatever | :crossing | :above(_) | :below(_) | :exactly(_) | :thrown_by(_) => false
+  }
+}
+
 pub data Clue { prop: Prop, kind: Kind, times: Int }
 
 // Whether the clue is true of an object that's followed from this hand.

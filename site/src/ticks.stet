@@ -1,10 +1,35 @@
-// What a player may rely on from the ticks and crosses beside a puzzle's clues.
+// The ticks, crosses and counts beside a puzzle's clues, and what a player may rely on from them.
 import ./act { Act }
-import ./chart { Chart, belongs_to, is_juggleable }
-import ./clues { Clue, is_true_from }
+import ./chart { Chart, belongs_to, fate, is_juggleable }
+import ./clues { Clue, Standing, is_true_from }
 import ./journeys { Journey, is_faithful }
 import ./puzzle { Puzzle }
 import ./routes
+
+pub fn standing_of(act: Act, journey: Journey, clue: Clue) -> Standing {
+  clue.standing(act, journey.flights)
+}
+
+// How many of the prop's throws the clue has counted so far.
+pub fn count_so_far(act: Act, journey: Journey, clue: Clue) -> Int {
+  clues.tally(act, clue.kind, journey.flights)
+}
+
+// A prop that's dropped gets no tick, and a throw that's dropped doesn't count as a catch.
+pub proof fn only_real_catches_count(act: Act, throws: Chart, journey: Journey, clue: Clue) {
+  require is_faithful(act, throws, journey)
+
+  claim if standing_of(act, journey, clue) == :kept {
+    every flight in routes.flights_after(throws, journey.entrance.hand) {
+      fate(act, throws, flight) == :caught
+    }
+  }
+
+  claim count_so_far(act, journey, clue) == journey.flights.count(flight => {
+    clue.kind.includes(act, flight)
+      and (fate(act, throws, flight) == :caught or not clue.kind.is_about_a_catch())
+  })
+}
 
 // A clue is never crossed while its own prop's throws are right, whatever else is on the chart.
 pub proof fn right_throws_get_no_cross(
@@ -19,7 +44,7 @@ pub proof fn right_throws_get_no_cross(
     puzzle.solution.get(flight.from) == some(some(flight.throw))
   }
 
-  claim clue.standing(puzzle.act, journey.flights) != :broken
+  claim standing_of(puzzle.act, journey, clue) != :broken
 
   routes.routes_are_unbroken(throws, journey.entrance.hand)
   routes.routes_are_unbroken(puzzle.solution, journey.entrance.hand)
@@ -41,7 +66,7 @@ pub proof fn ticks_and_crosses_are_true(
     and belongs_to(full, act)
     and chart.completes(full, throws)
 
-  spec standing = clue.standing(act, journey.flights)
+  spec standing = standing_of(act, journey, clue)
   claim if standing == :kept { is_true_from(act, full, journey.entrance.hand, clue) }
   claim if standing == :broken { not is_true_from(act, full, journey.entrance.hand, clue) }
 
@@ -58,7 +83,7 @@ pub proof fn a_finished_chart_settles_every_clue(
   require is_juggleable(act, throws) and is_faithful(act, throws, journey)
   require act.entering(journey.entrance.hand) is not none
 
-  claim clue.standing(act, journey.flights) != :open
+  claim standing_of(act, journey, clue) != :open
 
   journeys.nothing_is_dropped(act, throws, throws, journey)
 }

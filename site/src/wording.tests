@@ -67,3 +67,10 @@ fn kinds_up_to(last_hand: Hand) -> List<(Kind, Int)> {
 
   kinds
 }
+
+test "the clues that need a catch are those whose sentences speak of one" {
+  for (kind, _) in kinds_up_to(1) {
+    words = said(kind, 1)
+    expect kind.is_about_a_catch() == (words.contains("caught") or words.contains("finale"))
+  }
+}
