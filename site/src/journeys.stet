@@ -75,6 +75,8 @@ pub fn Journey.last_hand(self) -> Hand {
   if @flights.last() is some(flight) { flight.landing() } else { @entrance.hand }
 }
 
+pub fn Journey.is_dropped(self) -> Bool { @ending is :collides | :falls }
+
 // Whether the prop is known to be safely in this hand.
 fn Journey.reaches(self, hand: Hand) -> Bool {
   hand == @entrance.hand

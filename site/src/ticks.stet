@@ -6,13 +6,21 @@ import ./journeys { Journey, is_faithful }
 import ./puzzle { Puzzle }
 import ./routes
 
+// A collision in the finale may be the other throw's fault, so it holds back a tick, and gives no
+// cross.
 pub fn standing_of(act: Act, journey: Journey, clue: Clue) -> Standing {
-  clue.standing(act, journey.flights)
+  standing = clue.standing(act, journey.flights)
+  if standing == :kept and journey.is_dropped() { :open } else { standing }
 }
 
 // How many of the prop's throws the clue has counted so far.
 pub fn count_so_far(act: Act, journey: Journey, clue: Clue) -> Int {
-  clues.tally(act, clue.kind, journey.flights)
+  flights = journey.flights
+  if clue.kind.is_about_a_catch() and journey.is_dropped() and not flights.is_empty() {
+    return clues.tally(act, clue.kind, flights[..flights.size - 1])
+  }
+
+  clues.tally(act, clue.kind, flights)
 }
 
 // A prop that's dropped gets no tick, and a throw that's dropped doesn't count as a catch.
@@ -29,6 +37,13 @@ pub proof fn only_real_catches_count(act: Act, throws: Chart, journey: Journey, 
     clue.kind.includes(act, flight)
       and (fate(act, throws, flight) == :caught or not clue.kind.is_about_a_catch())
   })
+}
+
+// Once a prop is safely home, none of its clues is left open.
+pub proof fn a_bow_settles_every_clue(act: Act, throws: Chart, journey: Journey, clue: Clue) {
+  require is_faithful(act, throws, journey) and act.entering(journey.entrance.hand) is not none
+
+  claim if journey.ending == :bows { standing_of(act, journey, clue) != :open }
 }
 
 // A clue is never crossed while its own prop's throws are right, whatever else is on the chart.
