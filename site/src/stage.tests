@@ -96,3 +96,9 @@ test "a clean act that isn't the one in the clues gets no ovation" {
   wait(5s)
   expect mood(tab) == "beaming" and tab.count(css(".cheering, .confetti")) == 0
 }
+
+test "on a tablet held sideways, the chart doesn't cover the Rehearse button" {
+  tab = open_tab("/?act=circus-1")
+  tab.resize(1024, 650)
+  expect not tab.bounding_box(css(".desk")).overlaps(tab.bounding_box("Rehearse"))
+}
