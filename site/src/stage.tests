@@ -102,3 +102,17 @@ test "on a tablet held sideways, the chart doesn't cover the Rehearse button" {
   tab.resize(1024, 650)
   expect not tab.bounding_box(css(".desk")).overlaps(tab.bounding_box("Rehearse"))
 }
+
+// The sizes are those on each side of the style sheets' thresholds.
+test "at any size of window, the page opens with all of the stage showing" {
+  set_time_limit(120s)
+  tab = open_tab("/?act=circus-1")
+  for width in [320, 600, 601, 760, 761, 1050, 1051] {
+    for height in [639, 640, 740, 741, 960] {
+      tab.resize(width, height)
+      stage = tab.bounding_box(css(".stage"))
+      expect stage.height >= 160.0 and stage.y + stage.height <= F64(height)
+      expect not tab.bounding_box(css(".desk")).overlaps(stage)
+    }
+  }
+}
