@@ -11,12 +11,30 @@ that fits, and then watch the act.
 
 It's written in Stet, whose pages are experimental. It has been tried only in Chromium.
 
+## Open questions for the owner
+
+The brief doesn't settle these. Each says what the page does today, and then the alternative.
+
+- **Is the Big Top too hard?** "No guessing" lets a step be "try each route for this prop". On the
+  programme, the hints' hardest such step has 7 to 15 routes before the clues are applied at the
+  Street Corner, and 1,900 to 7,000 at the Big Top. A cap would change the puzzles.
+- **Must a clue name something that the audience threw?** None does in 193 of the 39,996 acts, such
+  as `street-24`. Requiring it would change those puzzles.
+- **Should Start over ask first?** It doesn't, and after a reload it can't be undone.
+- **Should saves be sturdier?** All progress is one saved value. If any of it can't be read, as after
+  an edit by hand, every chart and star starts afresh, and the old text is set aside under
+  `progress.unread`. A browser that's killed may also lose its last minute. A record for each act
+  would mend both, but everyone's progress would have to be moved over.
+- **Should a rehearsal show throws that no prop reaches yet?** It leaves them out, but they still
+  collide, so a prop can be knocked down by nothing visible. It could draw a stand-in.
+
 ## Playing
 
 - Pick a circle and then a number, or drag from it to where the throw lands. `3` stays with the
   thrower, and `3p` is a pass. The keyboard works too, and How to play lists the keys.
-- **Rehearse** performs whatever is on the chart, drops and all.
+- **Rehearse** performs each prop's throws as far as they're written, drops and all.
 - **Hint** says where to look and why. A second press fills in that throw.
+- **Undo** keeps each act's steps until the page is reloaded, or another tab changes that chart.
 - The **programme** has 20 acts in four sizes, and Surprise me composes more. The address names the
   act, so a friend who opens it gets the same puzzle. Progress is kept in the browser.
 
@@ -31,9 +49,9 @@ It's written in Stet, whose pages are experimental. It has been tried only in Ch
 
 The brief left some things open, and these were our choices. Rests are printed on the chart, so
 every other hand is busy. "Crossed over" means passed to the other juggler. Clues don't count the
-spectator's toss as a throw. A solved chart is locked until it's undone or started over. A clue is
-judged by its own prop's throws, so it keeps its tick if another throw collides with that prop's
-catch in the finale.
+spectator's toss as a throw. A solved chart is locked until it's undone or started over. A prop
+that's dropped gets no ticks, and a collision alone gives it no crosses, since the other throw may
+be the wrong one.
 
 ## What's proved
 
@@ -54,8 +72,10 @@ catch in the finale.
   it ends. The stage performs these journeys. A prop is placed only in a hand that its throws lead
   to, and in every such hand while the chart can still be finished (`journeys.stet`).
 - **A ticked clue is true, and a crossed one is false,** however the blanks are filled in. A clue is
-  never crossed while its own prop's throws are right, and none is left open on a chart that can be
-  juggled (`ticks.stet`). How early a cross appears is only tested.
+  never crossed while its own prop's throws are right, and none is left open once its prop is safely
+  home. It's ticked only if every throw of its prop is caught, and the count beside it never takes a
+  dropped throw for a catch (`ticks.stet`). How early a cross appears, and which kinds of clue speak
+  of a catch, are only tested.
 - **There's a hint until the chart is solved, and it never misleads.** A throw that it fills in is
   the solution's, and its reason is true. One that it calls wrong isn't the solution's (`hints.stet`).
 - **The line under the chart** cheers exactly when the chart is solved. It warns of a collision or a
@@ -77,10 +97,12 @@ what `Act.must_throw` and `Act.must_catch` say.
 - A second search, cell by cell, finds one answer to each of 25 smaller puzzles.
 - That the page lists every clue under its prop, with the right tick, cross or count, and draws each
   prop in its own hands. The words of a hint.
-- The drawing of the chart, and the pad, keys, dragging, touch, undo, saving, two tabs and addresses.
+- The drawing of the chart, and the pad, keys, dragging, touch, saving and addresses. Undo and Redo
+  are compared with a model, over drawn turns of two tabs.
+- That the keyboard can bring every cell into view, and that the chart doesn't cover the stage.
 - On stage, each prop is in the hand that the chart says, and never jumps or leaves the picture.
-- The band's notes. Nobody has listened to them yet, and no person has tried how hard
-  the puzzles are.
+- The band's notes. Nobody has listened to them yet, and no person has tried how hard the puzzles
+  are.
 
 ## What's checked as it runs
 
