@@ -11,32 +11,21 @@ that fits, and then watch the act.
 
 It's written in Stet, whose pages are experimental. It has been tried only in Chromium.
 
-## Open questions for the owner
-
-The brief doesn't settle these. Each says what the page does today, and then the alternative.
-
-- **Is the Big Top too hard?** "No guessing" lets a step be "try each route for this prop". On the
-  programme, the hints' hardest such step has 7 to 15 routes before the clues are applied at the
-  Street Corner, and 1,900 to 7,000 at the Big Top. A cap would change the puzzles.
-- **Must a clue name something that the audience threw?** None does in 193 of the 39,996 acts, such
-  as `street-24`. Requiring it would change those puzzles.
-- **Should Start over ask first?** It doesn't, and after a reload it can't be undone.
-- **Should saves be sturdier?** All progress is one saved value. If any of it can't be read, as after
-  an edit by hand, every chart and star starts afresh, and the old text is set aside under
-  `progress.unread`. A browser that's killed may also lose its last minute. A record for each act
-  would mend both, but everyone's progress would have to be moved over.
-- **Should a rehearsal show throws that no prop reaches yet?** It leaves them out, but they still
-  collide, so a prop can be knocked down by nothing visible. It could draw a stand-in.
-
 ## Playing
 
 - Pick a circle and then a number, or drag from it to where the throw lands. `3` stays with the
   thrower, and `3p` is a pass. The keyboard works too, and How to play lists the keys.
-- **Rehearse** performs each prop's throws as far as they're written, drops and all.
-- **Hint** says where to look and why. A second press fills in that throw.
-- **Undo** keeps each act's steps until the page is reloaded, or another tab changes that chart.
+- **Pencil** makes the pad, the number keys and dragging take notes. A note strikes a throw out of a
+  blank circle, or puts a prop in a circle or a finale square. Repeating it removes it.
+- **Routes** says how many routes fit a prop, and lists the first 30. Picking one sketches it.
+- **Rehearse** performs each prop's throws as far as they're written, drops and all. It leaves out a
+  throw that no prop reaches yet, though that can still collide.
+- **Hint** says where to look and why. A second press fills in that throw, or erases what's wrong.
+- **Undo** keeps each act's steps, throws and notes alike, until the page is reloaded or another tab
+  changes that chart. **Start over** clears both, and doesn't ask.
 - The **programme** has 20 acts in four sizes, and Surprise me composes more. The address names the
-  act, so a friend who opens it gets the same puzzle. Progress is kept in the browser.
+  act, so a friend who opens it gets the same puzzle. Progress is kept in the browser, as one
+  value. If that can't be read, it's set aside under `progress.unread`, and everything starts afresh.
 
 ## The rules that it keeps
 
@@ -46,12 +35,35 @@ The brief doesn't settle these. Each says what the page does today, and then the
   the end. Every object finishes in the finale, held in a hand or balanced on a head.
 - Clues are added until only one chart can be deduced, with no guessing. Any clue that the deduction
   can then do without is taken away.
+- Notes never change what collides, falls, is ticked, is performed or wins. They're saved with their
+  act, and mark it begun. A written throw hides its circle's strikes, which are ignored until it's
+  erased. A hand takes one pencilled prop, or none if a prop enters there. A solved chart hides and
+  locks its notes.
+- The routes counted are exactly those that fit, each once. A route runs from the prop's entrance to
+  the finale. It fits if it makes the prop's clues true, follows the written throws, uses no struck
+  one, never lands on a rest, an entrance or a hand where another written throw lands, and visits
+  every hand pencilled with this prop and none pencilled with another. So while the throws and notes
+  are right, the true route is among them. They're ordered throw by throw: lower first, then plain
+  before pass.
+- Hint never calls a right note wrong, and following it solves the act. It points out a wrong throw
+  first, and then the earliest wrong note. Otherwise it chooses as if there were no notes. When it
+  needs routes, it opens the list of the prop with the fewest, among those whose routes force a blank
+  circle's throw, and the first listed on a tie.
 
 The brief left some things open, and these were our choices. Rests are printed on the chart, so
 every other hand is busy. "Crossed over" means passed to the other juggler. Clues don't count the
 spectator's toss as a throw. A solved chart is locked until it's undone or started over. A prop
 that's dropped gets no ticks, and a collision alone gives it no crosses, since the other throw may
 be the wrong one.
+
+The ticket for the pencil left these to us:
+
+- With Pencil on, Erase clears all of a hand's notes, even the strikes that a throw hides.
+- On a solved chart, Routes ignores the hidden notes, so each prop has its one true route.
+- Of a wrong strike and a wrong prop in one hand, Hint takes the strike first.
+- A pencilled prop still shows when the throws bring the same one.
+- Finale squares can be selected only while Pencil is on.
+- Going to another act leaves Pencil as it is, and closes the open list. A reload turns Pencil off.
 
 ## What's proved
 
