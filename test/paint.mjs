@@ -4,7 +4,7 @@
 import assert from "node:assert/strict";
 import { withPage } from "./chromium.mjs";
 
-// No prop's color passes for this, not even the ball's orange or the cake's pink.
+// No prop's color passes for this, not even the boot's brown or the cake's pink.
 const isRed = ({ red, green, blue }) => red > 170 && green < 70 && blue < 70;
 
 // This is inside the circle's border, and beside its number.

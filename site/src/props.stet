@@ -11,14 +11,14 @@ pub fn Juggler.partner(self) -> Juggler {
 
 // A prop's name is also the noun that the page calls it by.
 pub table Prop | title: Str | color: Literal {
-  ball         | "Ball"     | "#d9730d"
+  ball         | "Ball"     | "#0f22a8"
   club         | "Club"     | "#0f8f8a"
-  ring         | "Ring"     | "#a07d00"
+  ring         | "Ring"     | "#b08800"
   hat          | "Hat"      | "#4b4a6b"
   umbrella     | "Umbrella" | "#8a46c9"
   teapot       | "Teapot"   | "#2f6fd6"
   fish         | "Fish"     | "#4c9420"
-  boot         | "Boot"     | "#8a5230"
+  boot         | "Boot"     | "#73391a"
   cake         | "Cake"     | "#d6559b"
 }
 
