@@ -23,6 +23,7 @@ pub Throw is Json
 
 // A throw in its place on the chart.
 pub data Flight { from: Size, throw: Throw }
+pub Flight is Json
 
 // The hand that the object comes down in, which may be beyond the end of the chart.
 pub fn Flight.landing(self) -> Hand {

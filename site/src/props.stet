@@ -1,4 +1,5 @@
 // The cast: the two jugglers, and the things that they may have to juggle.
+import json { Json }
 
 pub table Juggler | title: Str {
   ida             | "Ida"
@@ -21,6 +22,7 @@ pub table Prop | title: Str | color: Literal {
   boot         | "Boot"     | "#73391a"
   cake         | "Cake"     | "#d6559b"
 }
+pub Prop is Json
 
 pub const jugglers_props: List<Prop> = [:ball, :club, :ring]
 pub const spectators_props: List<Prop> = [:hat, :umbrella, :teapot, :fish, :boot, :cake]

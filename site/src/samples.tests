@@ -1,6 +1,7 @@
 // A small act that was worked out by hand, and a short way to write charts for it.
-import ./act { Act, Height, Throw }
+import ./act { Act, Flight, Height, Throw }
 import ./chart { Chart }
+import ./pencil { Note }
 
 //  beat    1      2      3      4    | 5      6
 //  Ida     ball   rests  relays relays| keeps  rests
@@ -34,6 +35,10 @@ pub fn written(ida: Str, otto: Str) -> Chart {
 
 fn read_throw(word: Str) -> Throw? {
   Throw { height: try Height.of(try word[..1].to_int()), is_pass: word.ends_with("p") }
+}
+
+pub fn strike(from: Size, word: Str) -> Note {
+  :strike(Flight { from, throw: read_throw(word) else panic("{word} isn't a throw") })
 }
 
 // The ball goes 1p 2p 2p, the club 2p 2, and the hat 2.
