@@ -9,6 +9,7 @@
   --paper-shade: #f1e4c6;
   --rule: #dccba6;
   --faded: #6f6050;
+  --graphite: #45434f;
   --gold: #f2c14e;
   --velvet: #a8202f;
   --alarm: #dc1f2e;

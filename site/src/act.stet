@@ -21,6 +21,9 @@ pub type Height = Int where 1 <= it <= 5
 pub data Throw { height: Height, is_pass: Bool = false }
 pub Throw is Json
 
+// The same number as a pass, or a pass as a plain throw.
+pub fn Throw.flipped(self) -> Throw { Throw { ..self, is_pass: not @is_pass } }
+
 // A throw in its place on the chart.
 pub data Flight { from: Size, throw: Throw }
 pub Flight is Json

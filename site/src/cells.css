@@ -1,4 +1,4 @@
-.cell { position: absolute; width: 42px; height: 42px; translate: -50% -50% }
+.cell { --fill: #fffdf6; position: absolute; width: 42px; height: 42px; translate: -50% -50% }
 
 .hand, .keeper, .rest { display: grid; place-items: center; width: 100%; height: 100%; padding: 0 }
 
@@ -23,8 +23,27 @@
 
 .carried.otto { top: auto; bottom: -11px }
 
+/* A circle with many strikes grows, and they hide its border where they still spill over. */
+.strikes {
+  position: absolute;
+  inset: 0 -2px;
+  display: flex;
+  flex-wrap: wrap;
+  place-content: center;
+  gap: 0 4px;
+  color: var(--ink);
+  font: 700 13px/12px var(--font-heading);
+  pointer-events: none;
+}
+
+.strikes s { background: var(--fill); box-shadow: 0 0 0 1px var(--fill); text-decoration: line-through 1px #45434f99 }
+.hand:has(+ .strikes s:nth-child(5)) { scale: 1.17 }
+.strikes ~ .carried { translate: -2px -9px }
+.strikes ~ .carried.otto { translate: -2px 9px }
+
 .aimed-at > :first-child { scale: 1.14; background: #fff2c4 }
 .hand:hover { background: #fff2c4 }
+.hand[aria-current="true"] + .strikes { --fill: #ffe28a }
 .hand[aria-current="true"] { background: #ffe28a; box-shadow: 0 0 0 2px var(--paper), 0 0 0 5px var(--ink) }
 .hand[aria-current="true"]:focus-visible { outline: none }
 .hand.collides { border-color: var(--alarm); background: var(--alarm); color: #fff }

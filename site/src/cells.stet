@@ -48,6 +48,7 @@ view ThrowingHand(hand: Hand, prop: Prop?) {
   live flight = chart.flight_from(game.throws, hand)
   live written = @flight.map(flight => wording.notation(flight.throw))
   live fate = @flight.map(flight => chart.fate(game.act, game.throws, flight))
+  live strikes = game.shown.strikes_in(game.act, hand).map(wording.notation)
   live is_selected = hand == game.selected and not game.is_solved
 
   <button
@@ -59,13 +60,22 @@ view ThrowingHand(hand: Hand, prop: Prop?) {
     on.click={game.select(hand)}
     on.pointerdown={sketch.pick_up(hand, event)}
     on.pointermove={}
-    aria-label="{wording.place(hand)} throws {wording.thing(prop)}: {@written else "blank"}"
+    aria-label="{wording.place(hand)} throws {wording.thing(prop)}: {@written else "blank"}{struck_out(@strikes)}"
   >
     {@written else ""}
   </button>
+  if not @strikes.is_empty() {
+    <span class="strikes" aria-hidden="true">
+      for strike in @strikes { <s>{strike}</s> }
+    </span>
+  }
 
   // A tossed prop is already drawn at the start of its toss.
   if prop is some(known) and game.act.roles[hand] is not :receives(_) {
     <span class="carried {juggler_of(hand).name}"><PropIcon prop={known}/></span>
   }
+}
+
+fn struck_out(strikes: [Text]) -> Text {
+  if strikes.is_empty() { "" } else { ", {wording.listed(strikes)} struck out" }
 }

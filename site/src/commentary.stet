@@ -87,3 +87,9 @@ fn description(act: Act, throws: Chart, hand: Hand) -> Text {
   verb = if flight.throw.is_pass { "passes" } else { "throws" }
   "{place(hand)} {verb} {thing} to {place(flight.landing())}."
 }
+
+// What the pencil can do in this hand.
+pub fn pencil_tip(act: Act, throws: Chart, hand: Hand) -> Text {
+  if throws[hand] is none { return "Pencil: strike a throw out of {place(hand)}." }
+  "Pencil: {place(hand)} has its throw. Turn Pencil off to change it."
+}

@@ -6,6 +6,7 @@ import ./billing { Billing }
 import ./chart { Chart }
 import ./composer
 import ./journeys
+import ./pencil { Note, Work }
 import ./progress
 
 // This is read once, so that playing in another tab doesn't change the act in this one.
@@ -23,26 +24,50 @@ pub live throws: Chart = if progress.chart_of(@bill) is some(saved)
   chart.blank(@act)
 }
 
+live notes: List<Note> = if pencil.belong_to(progress.notes_of(@bill), @act) {
+  progress.notes_of(@bill)
+} else {
+  []
+}
+
+pub live work = Work { throws: @throws, notes: @notes }
+
+// A solved chart hides its notes.
+pub live shown = if @is_solved { Work { throws: @throws } } else { @work }
+
+pub var is_pencil_on = false
+
+// The throw that the latest change struck out or brought back, if that's what it did.
+var last_strike: Flight? = none
+
 // Ida always has a throw on the first beat, so hand 0 is a safe one to fall back on.
 var chosen: Size = 0
 pub live selected: Size = if @act.must_throw(@chosen) { @chosen } else { 0 }
 
 // This tab's steps on one act, and the chart that they led to.
-data Trail { history: History<Chart>, end: Chart }
+data Trail { history: History<Work>, end: Work }
 
 var trails = Map<Billing, Trail>()
 
 // Once another tab has changed the chart, Undo would wipe out its work.
-live history = if @trails.get(@bill) is some(trail) and trail.end == @throws {
+live history = if @trails.get(@bill) is some(trail) and trail.end == @work {
   trail.history
 } else {
-  History<Chart>.new()
+  History<Work>.new()
 }
 
 pub live all_journeys = journeys.all(@act, @throws)
 pub live is_solved = @puzzle.is_solved_by(@throws)
-pub live is_blank = @throws.all(cell => cell is none)
+pub live is_blank = @throws.all(cell => cell is none) and @notes.is_empty()
 pub live selected_throw: Throw? = @throws[@selected]
+
+live erased = if @is_pencil_on {
+  @work.without_notes_in(@selected)
+} else {
+  @work.with_cell(@selected, none)
+}
+
+pub live can_erase = not @is_solved and @erased != @work
 pub live can_undo = @history.can_undo()
 pub live can_redo = @history.can_redo()
 
@@ -50,6 +75,7 @@ task begin_act {
   restart on @bill
 
   @chosen = 0
+  @last_strike = none
 
   // The address always names the act, so that it can be sent to a friend.
   if router.query("act") != @bill.id() { router.replace("?act={@bill.id()}") }
@@ -72,48 +98,65 @@ pub fn follow() {
   if chart.flight_from(@throws, @selected) is some(flight) { go_to(flight.landing()) }
 }
 
-pub fn write(flight: Flight) {
-  if @act.has_room_for(flight) { set_cell(flight.from, flight.throw) }
+pub fn switch_pencil(is_on: Bool) { @is_pencil_on = is_on }
+
+// Whether the pad, a number key or a drag would do anything with this throw.
+pub fn can_enter(flight: Flight) -> Bool {
+  if @is_pencil_on { @work.can_take(@act, :strike(flight)) } else { @act.has_room_for(flight) }
 }
 
-pub fn write_selected(throw: Throw) { write(Flight { from: @selected, throw }) }
-
-pub fn toggle_pass() {
-  if @selected_throw is some(throw) {
-    write_selected(Throw { ..throw, is_pass: not throw.is_pass })
+// Writes the throw, or strikes it out if the pencil is on.
+pub fn enter(flight: Flight) {
+  if not can_enter(flight) { return }
+  if @is_pencil_on {
+    change(@work.toggled(@act, :strike(flight)))
+    @last_strike = flight
+  } else {
+    change(@work.with_cell(flight.from, flight.throw))
   }
 }
 
-pub fn erase() { set_cell(@selected, none) }
+pub fn enter_selected(throw: Throw) { enter(Flight { from: @selected, throw }) }
 
-// A solved chart is left alone, so that a stray key can't spoil it.
-fn set_cell(hand: Hand, cell: Throw?) {
-  if @is_solved { return }
-  var changed = copy @throws
-  changed[hand] = cell
-  record(changed)
+// With the pencil, "3" and then "p" has the same effect as "3p" on the pad, whatever was struck.
+pub fn toggle_pass() {
+  if not @is_pencil_on {
+    if @selected_throw is some(throw) { enter_selected(throw.flipped()) }
+  } else if @last_strike is some(typed) and typed.from == @selected {
+    meant = Flight { ..typed, throw: typed.throw.flipped() }
+    change(@work.toggled(@act, :strike(typed)).toggled(@act, :strike(meant)))
+    @last_strike = meant
+  }
 }
 
-pub fn start_over() { record(chart.blank(@act)) }
+pub fn erase() { change(@erased) }
 
-fn record(changed: Chart) {
-  if changed == @throws { return }
+// A solved chart is left alone, so that a stray key can't spoil it.
+pub fn change(changed: Work) {
+  if not @is_solved { record(changed) }
+}
+
+pub fn start_over() { record(Work { throws: chart.blank(@act) }) }
+
+fn record(changed: Work) {
+  if changed == @work { return }
   var steps = copy @history
-  steps.record(@throws)
+  steps.record(@work)
   save(changed, steps)
 }
 
 pub fn undo_step() {
-  var earlier = copy @throws, steps = copy @history
+  var earlier = copy @work, steps = copy @history
   if steps.undo(edit earlier) { save(earlier, steps) }
 }
 
 pub fn redo_step() {
-  var later = copy @throws, steps = copy @history
+  var later = copy @work, steps = copy @history
   if steps.redo(edit later) { save(later, steps) }
 }
 
-fn save(changed: Chart, take steps: History<Chart>) {
+fn save(changed: Work, take steps: History<Work>) {
+  @last_strike = none
   @trails[@bill] = Trail { history: steps, end: changed }
-  progress.save(@bill, changed, @puzzle.is_solved_by(changed))
+  progress.save(@bill, changed, @puzzle.is_solved_by(changed.throws))
 }

@@ -10,6 +10,7 @@ import ./sketch
 pub type Action =
   | write(Height)
   | toggle_pass
+  | toggle_pencil
   | erase
   | move(Direction)
   | follow
@@ -20,6 +21,7 @@ pub type Action =
 
 pub live commands: List<Command<Action>> = [
   Command { id: :toggle_pass, label: "Make it a pass, or not", keys: "p" },
+  Command { id: :toggle_pencil, label: "Pencil on or off", keys: "n" },
   Command { id: :erase, label: "Erase", keys: "backspace" },
   Command { id: :follow, label: "Follow the throw", keys: "f" },
   Command { id: :hint, label: "Hint", keys: "h" },
@@ -51,8 +53,9 @@ pub fn press(event: KeyEvent) {
   // A key that's held down may walk on, but mustn't ask for hint after hint, or flick to and fro.
   if event.repeat and chosen is not (:move(_) | :follow | :undo | :redo) { return }
   match chosen {
-    :write(height) => game.write_selected(Throw { height })
+    :write(height) => game.enter_selected(Throw { height })
     :toggle_pass => game.toggle_pass()
+    :toggle_pencil => game.switch_pencil(not game.is_pencil_on)
     :erase => game.erase()
     :move(direction) => game.go_to(layout.neighbor(game.act, game.selected, direction))
     :follow => game.follow()

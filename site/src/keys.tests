@@ -1,11 +1,7 @@
 import test_tabs { BrowserTab, css, open_tab }
-import ./player { cell, cells, remark }
+import ./player { cell, cells, press_each, remark }
 
 with test_tabs
-
-fn press_each(tab: BrowserTab, keys: Str) {
-  for key in keys.words() { tab.press(key) }
-}
 
 test "the first act can be solved with the keyboard alone" {
   tab = open_tab("/")

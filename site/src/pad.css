@@ -31,18 +31,31 @@
 }
 
 .number-row button:hover { background: #ffe28a }
-.number-row button[aria-pressed="true"] { border-color: var(--ink); background: var(--ink); color: var(--paper) }
+.pad:not(.pencilling) .number-row [aria-pressed="true"] { border-color: var(--ink); background: var(--ink); color: var(--paper) }
+.pencilling .number-row button { border-color: var(--graphite); border-style: dashed; color: var(--graphite) }
+
+.number-row button.struck {
+  background:
+    linear-gradient(to top right, transparent 48%, var(--graphite) 49% 51%, transparent 52%)
+    var(--paper-shade);
+  color: var(--faded);
+}
+
 .curtain-call { flex: 1; display: flex; align-items: center; justify-content: space-between; gap: 8px; min-height: 40px }
 .curtain-call p { margin: 0; color: var(--faded); font: italic 1rem/1.2 var(--font-heading) }
 .curtain-call button { flex: none }
 .tools { display: flex; gap: 2px }
+.pencil-switch { display: flex; align-items: center; gap: 6px; margin-right: 6px; font-size: 0.9rem; font-weight: 600; cursor: pointer }
 
-@media (max-width: 760px) {
+@media (max-width: 860px) {
   .commentary { min-height: 54px; padding-inline: 10px; font-size: 0.82rem }
   .pad { flex-wrap: nowrap; gap: 4px; padding: 8px }
-  .numbers { flex-direction: column }
-  .number-row span { width: 40px; margin: 0; font-size: 0.85rem }
-  .tools { display: grid; grid-template-columns: auto auto; gap: 6px 0 }
+  .numbers { flex-flow: column nowrap; min-width: 0 }
+  .number-row button { flex: 0 1 40px; min-width: 0 }
+  .number-row span { flex: none; width: 40px; margin: 0; font-size: 0.85rem }
+  .tools { display: grid; grid-template-columns: repeat(3, minmax(32px, 40px)); flex: 0 1000 auto; min-width: 96px; gap: 6px 0 }
+  .tools button { width: 100%; min-width: 0 }
+  .pencil-switch { grid-column: span 2; flex-direction: column; justify-content: center; gap: 2px; margin: 0; font-size: 0.8rem; line-height: 1 }
   .curtain-call { flex-direction: column-reverse; justify-content: center; height: 86px }
 }
 

@@ -1,5 +1,6 @@
 // The controls under the chart.
 import icons { Icon }
+import ./act { Flight, Throw }
 import ./billing
 import ./commentary
 import ./game
@@ -9,10 +10,16 @@ import ./sketch
 import ./wording
 
 pub view Commentary() {
+  live on_throws = commentary.remark(game.puzzle, game.throws, game.selected)
   live remark = if prompter.hint is some(hint) {
     commentary.Remark { tone: :hint, text: hint.nudge(game.act) }
+  } else if game.is_pencil_on and @on_throws.tone == :plain {
+    commentary.Remark {
+      tone: :plain,
+      text: commentary.pencil_tip(game.act, game.throws, game.selected),
+    }
   } else {
-    commentary.remark(game.puzzle, game.throws, game.selected)
+    @on_throws
   }
 
   <div class="commentary {@remark.tone.name}-remark">
@@ -33,7 +40,7 @@ view HintButton() {
 }
 
 pub view Pad() {
-  <div class="pad">
+  <div class="pad" class.pencilling={game.is_pencil_on}>
     if game.is_solved {
       <CurtainCall/>
     } else {
@@ -60,36 +67,57 @@ view NumberRow(label: Str, is_pass: Bool) {
   <div class="number-row">
     <span aria-hidden="true">{label}</span>
     for throw in game.act.throws() if throw.is_pass == is_pass key throw.height {
-      <button
-        aria-label="{label} {throw.height}"
-        aria-pressed={game.selected_throw == throw}
-        on.click={
-          game.write_selected(throw)
-          sketch.hover(none)
-        }
-        on.pointerenter={if not event.touch { sketch.hover(throw) }}
-        on.pointerleave={sketch.hover(none)}
-      >
-        {wording.notation(throw)}
-      </button>
+      <NumberButton name="{label} {throw.height}" throw={throw}/>
     }
   </div>
 }
 
+view NumberButton(name: Str, throw: Throw) {
+  live flight = Flight { from: game.selected, throw }
+  live is_struck = game.work.is_struck(@flight)
+  live label: Text = if game.is_pencil_on {
+    "Strike out {name.lower_ascii()}"
+  } else if @is_struck {
+    "{name}, struck out"
+  } else {
+    name
+  }
+
+  <button
+    class.struck={@is_struck}
+    aria-label={@label}
+    aria-pressed={if game.is_pencil_on { @is_struck } else { game.selected_throw == throw }}
+    disabled={not game.can_enter(@flight)}
+    on.click={
+      game.enter(@flight)
+      sketch.hover(none)
+    }
+    on.pointerenter={if not event.touch { sketch.hover(throw) }}
+    on.pointerleave={sketch.hover(none)}
+  >
+    {wording.notation(throw)}
+  </button>
+}
+
 view Tools() {
   <div class="tools">
+    <label class="pencil-switch">
+      <input
+        type="checkbox"
+        role="switch"
+        checked={game.is_pencil_on}
+        on.change={game.switch_pencil(checked)}
+      />
+      "Pencil"
+    </label>
+    <Tool label="Erase" disabled={not game.can_erase} on.click={game.erase()}>
+      <Icon name={icons.eraser}/>
+    </Tool>
     <Tool label="Undo" disabled={not game.can_undo} on.click={game.undo_step()}>
       <Icon name={icons.undo_2}/>
     </Tool>
     <Tool label="Redo" disabled={not game.can_redo} on.click={game.redo_step()}>
       <Icon name={icons.redo_2}/>
-    </Tool>
-    <Tool
-      label="Erase"
-      disabled={game.selected_throw is none or game.is_solved}
-      on.click={game.erase()}
-    >
-      <Icon name={icons.eraser}/>
     </Tool>
     <Tool label="Start over" disabled={game.is_blank} on.click={game.start_over()}>
       <Icon name={icons.trash_2}/>

@@ -36,3 +36,11 @@ pub fn type_chart(tab: BrowserTab, throws: Chart) {
     if throw.is_pass { tab.press("p") }
   }
 }
+
+pub fn strikes(tab: BrowserTab, hand: Int) -> List<Text> {
+  tab.texts(css("#cell-{hand} .strikes s"))
+}
+
+pub fn press_each(tab: BrowserTab, keys: Str) {
+  for key in keys.words() { tab.press(key) }
+}

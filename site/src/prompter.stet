@@ -19,11 +19,11 @@ pub fn ask(moves_focus: Bool = false) {
     }
     some(:mistake(flight)) => {
       game.go_to(flight.from, moves_focus: moves_focus)
-      game.erase()
+      game.change(game.work.with_cell(flight.from, none))
     }
     some(:forced(step)) => {
       game.go_to(step.flight.from, moves_focus: moves_focus)
-      game.write(step.flight)
+      game.change(game.work.with_cell(step.flight.from, step.flight.throw))
     }
   }
 }

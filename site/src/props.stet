@@ -22,6 +22,7 @@ pub table Prop | title: Str | color: Literal {
   boot         | "Boot"     | "#73391a"
   cake         | "Cake"     | "#d6559b"
 }
+
 pub Prop is Json
 
 pub const jugglers_props: List<Prop> = [:ball, :club, :ring]

@@ -10,11 +10,13 @@ pub data Drag { from: Size, pointer: Int, at: Point }
 pub var drag: Drag? = none
 var hovered: Throw? = none
 
-pub live flight: Flight? = if @drag is some(drag) {
+live aim: Flight? = if @drag is some(drag) {
   layout.flight_toward(game.act, drag.from, drag.at)
 } else {
   @hovered.map(throw => Flight { from: game.selected, throw })
 }
+
+pub live flight: Flight? = if @aim is some(aim) and game.can_enter(aim) { aim } else { none }
 
 // The circle or the number under the pointer may be removed, and then never hears it leave.
 task forget_sketch {
@@ -41,7 +43,7 @@ pub fn move(event: PointerEvent) {
 
 pub fn let_go(event: PointerEvent) {
   if @drag?.pointer != event.id { return }
-  if @flight is some(flight) { game.write(flight) }
+  if @flight is some(flight) { game.enter(flight) }
   cancel()
 }
 

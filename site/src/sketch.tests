@@ -1,5 +1,5 @@
 import test_tabs { BrowserTab, css, open_blank_tab, open_tab }
-import ./player { cell, cells }
+import ./player { cell, cells, strikes }
 
 with test_tabs
 
@@ -21,6 +21,20 @@ test "dragging to a later hand writes the throw that lands there" {
   tab.pointer_up()
   expect cells(tab) == ["", "2p", "3", "", "", ""]
   expect tab.count(css(".sketch, .thread")) == 0
+}
+
+test "with Pencil on, a drag strikes its throw out or brings it back, unless the circle is written" {
+  tab = open_tab("/")
+  tab.press("2")
+  tab.click("Pencil")
+  for (from, to) in [(1, 4), (1, 3), (1, 5), (1, 3), (0, 3)] {
+    start_drag(tab, from, to)
+    expect tab.count(css(".sketch")) == Int(from != 0)
+    tab.pointer_up()
+  }
+
+  expect cells(tab) == ["2", "", "", "", "", ""]
+  expect strikes(tab, 1) == ["2", "2p"] and strikes(tab, 0) == []
 }
 
 test "a drag that goes backward, too far, or nowhere writes nothing" {

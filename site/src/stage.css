@@ -26,11 +26,11 @@
 }
 
 /* The chart sticks to the bottom of such a window, so the stage takes only the room above it. */
-@media (min-width: 761px) and (max-width: 1050px) and (min-height: 640px) {
+@media (min-width: 861px) and (max-width: 1050px) and (min-height: 640px) {
   .stage { height: min(260px, 100dvh - 430px) }
 }
 
-@media (min-width: 601px) and (max-width: 760px) and (min-height: 640px) {
+@media (min-width: 601px) and (max-width: 860px) and (min-height: 640px) {
   .stage { height: clamp(160px, 100dvh - 525px, 260px) }
 }
 

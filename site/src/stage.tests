@@ -107,7 +107,7 @@ test "on a tablet held sideways, the chart doesn't cover the Rehearse button" {
 test "at any size of window, the page opens with all of the stage showing" {
   set_time_limit(120s)
   tab = open_tab("/?act=circus-1")
-  for width in [320, 600, 601, 760, 761, 1050, 1051] {
+  for width in [320, 600, 601, 760, 761, 860, 861, 1050, 1051] {
     for height in [639, 640, 740, 741, 960] {
       tab.resize(width, height)
       stage = tab.bounding_box(css(".stage"))
