@@ -1,5 +1,9 @@
 .theatre { max-width: 1360px; margin: 0 auto; padding: 0 16px 14px; background: none }
 
+/* The pencil adds a row of props to the pad, and the stage gives up that much room. */
+.theatre { --prop-row: 0px }
+.theatre:has(:global(.prop-row)) { --prop-row: 44px }
+
 .marquee { display: flex; align-items: center; gap: 4px; min-height: 52px }
 .marquee button { background: none; color: #f6e7c8 }
 .marquee button:hover { background: #ffffff1f; color: #fff }

@@ -30,22 +30,44 @@
   display: flex;
   flex-wrap: wrap;
   place-content: center;
-  gap: 0 4px;
+  gap: 0 3.5px;
   color: var(--ink);
-  font: 700 13px/12px var(--font-heading);
+  font: 700 12px/12px var(--font-heading);
   pointer-events: none;
 }
 
-.strikes s { background: var(--fill); box-shadow: 0 0 0 1px var(--fill); text-decoration: line-through 1px #45434f99 }
+.strikes s { position: relative; background: var(--fill); box-shadow: 0 0 0 1px var(--fill); text-decoration: none }
+.strikes s::after { content: ""; position: absolute; inset: 6px -2px auto; border-top: 1px solid #b4552dcc; rotate: -35deg }
 .hand:has(+ .strikes s:nth-child(5)) { scale: 1.17 }
-.strikes ~ .carried { translate: -2px -9px }
-.strikes ~ .carried.otto { translate: -2px 9px }
+
+/* The strikes and the two kinds of prop make room for each other. */
+.strikes ~ .carried { translate: -2px -11px }
+.strikes ~ .carried.otto { translate: -2px 11px }
+.strikes:has(~ .pencilled.ida) { inset-block: -4px 10px }
+.strikes:has(~ .pencilled.otto) { inset-block: 10px -4px }
+
+/* A pencilled prop is on a slip of paper between the rows, clear of the one that the throws bring. */
+.pencilled {
+  position: absolute;
+  right: -6px;
+  bottom: -16px;
+  width: 26px;
+  height: 26px;
+  padding: 1px;
+  border: 1px dashed var(--graphite);
+  border-radius: 4px;
+  background: #fff;
+  pointer-events: none;
+}
+
+.pencilled.otto { top: -16px; bottom: auto }
 
 .aimed-at > :first-child { scale: 1.14; background: #fff2c4 }
-.hand:hover { background: #fff2c4 }
+button.keeper { cursor: pointer }
+.hand:hover, button.keeper:hover { background: #fff2c4 }
 .hand[aria-current="true"] + .strikes { --fill: #ffe28a }
-.hand[aria-current="true"] { background: #ffe28a; box-shadow: 0 0 0 2px var(--paper), 0 0 0 5px var(--ink) }
-.hand[aria-current="true"]:focus-visible { outline: none }
+.hand[aria-current="true"], button.keeper[aria-current="true"] { background: #ffe28a; box-shadow: 0 0 0 2px var(--paper), 0 0 0 5px var(--ink) }
+[aria-current="true"]:focus-visible { outline: none }
 .hand.collides { border-color: var(--alarm); background: var(--alarm); color: #fff }
 .hand.falls { border-color: var(--alarm); color: var(--alarm) }
 

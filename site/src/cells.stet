@@ -31,15 +31,12 @@ pub view Cell(hand: Hand) {
     if game.act.must_throw(hand) {
       <ThrowingHand hand={hand} prop={@prop}/>
     } else if game.act.must_catch(hand) {
-      <span
-        class="keeper"
-        role="img"
-        aria-label="{wording.place(hand)} holds {wording.thing(@prop)}"
-      >
-        if @prop is some(prop) { <PropIcon prop={prop}/> }
-      </span>
+      <KeepingHand hand={hand} prop={@prop}/>
     } else {
       <span class="rest" role="img" aria-label="{wording.place(hand)} rests">"rest"</span>
+    }
+    if game.shown.pencilled_in(hand) is some(pencilled) {
+      <span class="pencilled {juggler_of(hand).name}"><PropIcon prop={pencilled} is_pencilled={true}/></span>
     }
   </div>
 }
@@ -49,21 +46,16 @@ view ThrowingHand(hand: Hand, prop: Prop?) {
   live written = @flight.map(flight => wording.notation(flight.throw))
   live fate = @flight.map(flight => chart.fate(game.act, game.throws, flight))
   live strikes = game.shown.strikes_in(game.act, hand).map(wording.notation)
-  live is_selected = hand == game.selected and not game.is_solved
 
-  <button
+  <HandButton
+    hand={hand}
     class="plain hand {@fate?.name else "blank"}"
-    id="hand-{hand}"
-    aria-current={@is_selected}
-    tabindex={if hand == game.selected { 0 } else { -1 }}
-    on.focus={game.select(hand)}
-    on.click={game.select(hand)}
     on.pointerdown={sketch.pick_up(hand, event)}
     on.pointermove={}
-    aria-label="{wording.place(hand)} throws {wording.thing(prop)}: {@written else "blank"}{struck_out(@strikes)}"
+    aria-label="{wording.place(hand)} throws {wording.thing(prop)}: {@written else "blank"}{notes_in(hand)}"
   >
     {@written else ""}
-  </button>
+  </HandButton>
   if not @strikes.is_empty() {
     <span class="strikes" aria-hidden="true">
       for strike in @strikes { <s>{strike}</s> }
@@ -76,6 +68,38 @@ view ThrowingHand(hand: Hand, prop: Prop?) {
   }
 }
 
-fn struck_out(strikes: [Text]) -> Text {
-  if strikes.is_empty() { "" } else { ", {wording.listed(strikes)} struck out" }
+view KeepingHand(hand: Hand, prop: Prop?) {
+  live label = "{wording.place(hand)} holds {wording.thing(prop)}{notes_in(hand)}"
+
+  if game.can_select(hand) {
+    <HandButton hand={hand} class="plain keeper" aria-label={@label}>
+      if prop is some(known) { <PropIcon prop={known}/> }
+    </HandButton>
+  } else {
+    <span class="keeper" role="img" aria-label={@label}>
+      if prop is some(known) { <PropIcon prop={known}/> }
+    </span>
+  }
+}
+
+view HandButton(hand: Hand, children: view(), ...button) {
+  <button
+    id="hand-{hand}"
+    aria-current={hand == game.selected and not game.is_solved}
+    tabindex={if hand == game.selected { 0 } else { -1 }}
+    on.focus={game.select(hand)}
+    on.click={game.select(hand)}
+    ...
+  >
+    children()
+  </button>
+}
+
+// The end of a hand's name, such as ", 2 and 1p struck out, the hat pencilled in".
+fn notes_in(hand: Hand) -> Text {
+  strikes = game.shown.strikes_in(game.act, hand).map(wording.notation)
+  var words = ""
+  if not strikes.is_empty() { words.add(", {wording.listed(strikes)} struck out") }
+  if game.shown.pencilled_in(hand) is some(prop) { words.add(", the {prop.name} pencilled in") }
+  words
 }

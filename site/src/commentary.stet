@@ -90,6 +90,12 @@ fn description(act: Act, throws: Chart, hand: Hand) -> Text {
 
 // What the pencil can do in this hand.
 pub fn pencil_tip(act: Act, throws: Chart, hand: Hand) -> Text {
-  if throws[hand] is none { return "Pencil: strike a throw out of {place(hand)}." }
-  "Pencil: {place(hand)} has its throw. Turn Pencil off to change it."
+  choices = match (act.must_throw(hand) and throws[hand] is none, act.must_catch(hand)) {
+    (true, true) => "Strike out a throw, or pencil in a prop."
+    (true, false) => "Strike out a throw."
+    (false, true) => "Pencil in a prop."
+    (false, false) => "Turn Pencil off to change this throw."
+  }
+
+  "Notes for {place(hand)}. {choices}"
 }

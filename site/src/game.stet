@@ -6,8 +6,10 @@ import ./billing { Billing }
 import ./chart { Chart }
 import ./composer
 import ./journeys
+import ./layout { Direction }
 import ./pencil { Note, Work }
 import ./progress
+import ./props { Prop }
 
 // This is read once, so that playing in another tab doesn't change the act in this one.
 var resumed = progress.last_played() else billing.opening
@@ -42,7 +44,7 @@ var last_strike: Flight? = none
 
 // Ida always has a throw on the first beat, so hand 0 is a safe one to fall back on.
 var chosen: Size = 0
-pub live selected: Size = if @act.must_throw(@chosen) { @chosen } else { 0 }
+pub live selected: Size = if can_select(@chosen) { @chosen } else { 0 }
 
 // This tab's steps on one act, and the chart that they led to.
 data Trail { history: History<Work>, end: Work }
@@ -83,22 +85,37 @@ task begin_act {
 
 pub fn open(other: Billing) { router.push("?act={other.id()}") }
 
-pub fn select(hand: Hand) {
-  if @act.must_throw(hand) { @chosen = hand }
+// The finale's squares take no throws, so only the pencil has a use for them.
+pub fn can_select(hand: Hand) -> Bool {
+  @act.must_throw(hand) or (@is_pencil_on and @act.must_catch(hand))
 }
 
-// Brings a cell into view, and moves the selection and the focus there if it takes a throw.
+pub fn select(hand: Hand) {
+  if can_select(hand) { @chosen = hand }
+}
+
+// Brings a cell into view, and moves the selection and the focus there if it can be selected.
 pub fn go_to(hand: Hand, moves_focus: Bool = true) {
   select(hand)
   if moves_focus { Window.focus("hand-{@selected}") }
   Window.scroll_into_view("cell-{min(hand, @act.hands() - 1)}")
 }
 
+pub fn move(direction: Direction) {
+  go_to(layout.neighbor(@act, @selected, direction, can_select))
+}
+
 pub fn follow() {
   if chart.flight_from(@throws, @selected) is some(flight) { go_to(flight.landing()) }
 }
 
-pub fn switch_pencil(is_on: Bool) { @is_pencil_on = is_on }
+pub fn switch_pencil(is_on: Bool, moves_focus: Bool = false) {
+  was_selected = @selected
+  @is_pencil_on = is_on
+  if not can_select(was_selected) {
+    go_to(layout.neighbor(@act, was_selected, :left, can_select), moves_focus: moves_focus)
+  }
+}
 
 // Whether the pad, a number key or a drag would do anything with this throw.
 pub fn can_enter(flight: Flight) -> Bool {
@@ -127,6 +144,17 @@ pub fn toggle_pass() {
     change(@work.toggled(@act, :strike(typed)).toggled(@act, :strike(meant)))
     @last_strike = meant
   }
+}
+
+pub fn pencil_in(prop: Prop) { change(@work.toggled(@act, :holds(@selected, prop))) }
+
+// Goes through the props in the order that they're listed, and after the last comes none.
+pub fn pencil_next_prop() {
+  if not @is_pencil_on { return }
+  listed = @act.entrances().map(entrance => entrance.prop)
+  current = @work.pencilled_in(@selected) else return pencil_in(listed[0])
+  at = listed.find(current) else panic("a pencilled prop is in the act")
+  pencil_in(listed.get(at + 1) else current)
 }
 
 pub fn erase() { change(@erased) }

@@ -11,6 +11,7 @@ pub type Action =
   | write(Height)
   | toggle_pass
   | toggle_pencil
+  | pencil_next_prop
   | erase
   | move(Direction)
   | follow
@@ -22,6 +23,7 @@ pub type Action =
 pub live commands: List<Command<Action>> = [
   Command { id: :toggle_pass, label: "Make it a pass, or not", keys: "p" },
   Command { id: :toggle_pencil, label: "Pencil on or off", keys: "n" },
+  Command { id: :pencil_next_prop, label: "Pencil in the next object", keys: "o" },
   Command { id: :erase, label: "Erase", keys: "backspace" },
   Command { id: :follow, label: "Follow the throw", keys: "f" },
   Command { id: :hint, label: "Hint", keys: "h" },
@@ -55,9 +57,10 @@ pub fn press(event: KeyEvent) {
   match chosen {
     :write(height) => game.enter_selected(Throw { height })
     :toggle_pass => game.toggle_pass()
-    :toggle_pencil => game.switch_pencil(not game.is_pencil_on)
+    :toggle_pencil => game.switch_pencil(not game.is_pencil_on, moves_focus: true)
+    :pencil_next_prop => game.pencil_next_prop()
     :erase => game.erase()
-    :move(direction) => game.go_to(layout.neighbor(game.act, game.selected, direction))
+    :move(direction) => game.move(direction)
     :follow => game.follow()
     :hint => prompter.ask(moves_focus: true)
     :play => show.toggle()

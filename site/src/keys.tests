@@ -149,6 +149,8 @@ table Key | press: Str {
   erase   | "backspace"
   follow  | "f"
   hint    | "h"
+  pencil  | "n"
+  object  | "o"
   undo    | "ctrl+z"
   left    | "left"
   right   | "right"
@@ -165,6 +167,6 @@ test "whatever is typed, the focus stays on the circle that a number would go in
   tab.focus(cell(0))
   for key in keys {
     tab.press(key.press)
-    expect tab.is_focused(css(".hand[tabindex='0']"))
+    expect tab.is_focused(css(".cell [tabindex='0']"))
   }
 }

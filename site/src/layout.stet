@@ -56,9 +56,9 @@ pub fn toss(act: Act, hand: Hand) -> Curve {
 
 pub type Direction = left | right | up | down
 
-// The nearest cell that takes a throw in that direction. To the right of the last comes the end of
+// The nearest cell in that direction that can be selected. To the right of the last comes the end of
 // the finale, since there's no other way to scroll to that by keyboard. Other edges stop the move.
-pub fn neighbor(act: Act, from: Hand, direction: Direction) -> Hand {
+pub fn neighbor(act: Act, from: Hand, direction: Direction, can_select: fn(Hand) -> Bool) -> Hand {
   row = match direction {
     :left | :right => juggler_of(from)
     :up => Juggler.ida
@@ -66,8 +66,8 @@ pub fn neighbor(act: Act, from: Hand, direction: Direction) -> Hand {
   }
 
   List
-      .filled_by(act.beats, beat => hand_at(row, beat))
-      .filter(hand => act.must_throw(hand))
+      .filled_by(columns(act), beat => hand_at(row, beat))
+      .filter(hand => can_select(hand))
       .filter(hand => (direction != :left or hand < from) and (direction != :right or hand > from))
       .min_by(hand => (beat_of(hand) - beat_of(from)).abs())
     else if direction == :right { hand_at(row, columns(act) - 1) } else { from }

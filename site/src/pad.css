@@ -17,7 +17,7 @@
 .pad { display: flex; flex-wrap: wrap; align-items: center; justify-content: space-between; gap: 8px 16px; padding: 10px 14px }
 .numbers { display: flex; flex-wrap: wrap; gap: 6px 16px }
 .number-row { display: flex; align-items: center; gap: 4px }
-.number-row span { margin-right: 4px; color: var(--faded); font: italic 0.95rem var(--font-heading) }
+.number-row span, .prop-row span { margin-right: 4px; color: var(--faded); font: italic 0.95rem var(--font-heading) }
 
 .number-row button {
   width: 40px;
@@ -41,6 +41,21 @@
   color: var(--faded);
 }
 
+.prop-row { display: flex; align-items: end; gap: 4px; height: var(--prop-row); padding-inline: 14px }
+.prop-row span { align-self: center; padding-top: 6px }
+
+.prop-row button {
+  flex: 0 1 40px;
+  min-width: 0;
+  height: 38px;
+  padding: 4px;
+  border: 1.5px dashed var(--graphite);
+  border-radius: 6px;
+  background: #fffdf6;
+}
+
+.prop-row button:hover { background: #ffe28a }
+.prop-row button[aria-pressed="true"] { border: 2.5px solid var(--ink); padding: 3px; background: #ffe28a }
 .curtain-call { flex: 1; display: flex; align-items: center; justify-content: space-between; gap: 8px; min-height: 40px }
 .curtain-call p { margin: 0; color: var(--faded); font: italic 1rem/1.2 var(--font-heading) }
 .curtain-call button { flex: none }
@@ -52,7 +67,8 @@
   .pad { flex-wrap: nowrap; gap: 4px; padding: 8px }
   .numbers { flex-flow: column nowrap; min-width: 0 }
   .number-row button { flex: 0 1 40px; min-width: 0 }
-  .number-row span { flex: none; width: 40px; margin: 0; font-size: 0.85rem }
+  .prop-row { padding-inline: 8px }
+  .number-row span, .prop-row span { flex: none; width: 40px; margin: 0; font-size: 0.85rem }
   .tools { display: grid; grid-template-columns: repeat(3, minmax(32px, 40px)); flex: 0 1000 auto; min-width: 96px; gap: 6px 0 }
   .tools button { width: 100%; min-width: 0 }
   .pencil-switch { grid-column: span 2; flex-direction: column; justify-content: center; gap: 2px; margin: 0; font-size: 0.8rem; line-height: 1 }
@@ -60,5 +76,5 @@
 }
 
 @media (max-width: 380px) {
-  .number-row span { display: none }
+  .number-row span, .prop-row span { display: none }
 }

@@ -6,6 +6,7 @@ import ./commentary
 import ./game
 import ./progress
 import ./prompter
+import ./prop_art { PropIcon }
 import ./sketch
 import ./wording
 
@@ -40,6 +41,7 @@ view HintButton() {
 }
 
 pub view Pad() {
+  if game.is_pencil_on and not game.is_solved { <PropRow/> }
   <div class="pad" class.pencilling={game.is_pencil_on}>
     if game.is_solved {
       <CurtainCall/>
@@ -97,6 +99,23 @@ view NumberButton(name: Str, throw: Throw) {
   >
     {wording.notation(throw)}
   </button>
+}
+
+view PropRow() {
+  <div class="prop-row">
+    <span aria-hidden="true">"Prop"</span>
+    for entrance in game.act.entrances() key entrance.prop {
+      prop = entrance.prop
+      <button
+        aria-label="Pencil in the {prop.name}"
+        aria-pressed={game.work.pencilled_in(game.selected) == prop}
+        disabled={not game.work.can_take(game.act, :holds(game.selected, prop))}
+        on.click={game.pencil_in(prop)}
+      >
+        <PropIcon prop={prop}/>
+      </button>
+    }
+  </div>
 }
 
 view Tools() {

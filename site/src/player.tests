@@ -5,6 +5,7 @@
 //   Otto   club 2p   3     teapot 1p  rest | ring   rest
 import test_tabs { BrowserTab, css }
 import ./chart { Chart }
+import ./props { Prop }
 
 // Hands are numbered down each column in turn, so Ida's are even and Otto's are odd.
 pub fn cell(hand: Int) -> Text { css("#hand-{hand}") }
@@ -43,4 +44,9 @@ pub fn strikes(tab: BrowserTab, hand: Int) -> List<Text> {
 
 pub fn press_each(tab: BrowserTab, keys: Str) {
   for key in keys.words() { tab.press(key) }
+}
+
+// Whether this prop is drawn as a note in this hand.
+pub fn is_pencilled(tab: BrowserTab, hand: Int, prop: Prop) -> Bool {
+  tab.count(css("#cell-{hand} .pencilled .outline .prop-shape[fill='{prop.color}']")) == 1
 }

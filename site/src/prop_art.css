@@ -6,3 +6,6 @@
 .ink { fill: var(--ink) }
 .line { fill: none; stroke-width: 2.8 }
 .fine { stroke-width: 1.5 }
+
+/* A pencilled prop is an outline, with only a wash of its color. */
+.outline .prop-shape { fill-opacity: 0.25; stroke: var(--graphite); stroke-width: 2.2 }

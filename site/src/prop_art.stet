@@ -1,8 +1,8 @@
 // A drawing of each prop. Each is about 40 units across, with its middle at the origin.
 import ./props { Prop }
 
-pub view PropIcon(prop: Prop) {
-  <svg class="prop-icon" viewBox="-22 -22 44 44" aria-hidden="true"><PropShape prop={prop}/></svg>
+pub view PropIcon(prop: Prop, is_pencilled: Bool = false) {
+  <svg class="prop-icon" class.outline={is_pencilled} viewBox="-22 -22 44 44" aria-hidden="true"><PropShape prop={prop}/></svg>
 }
 
 pub view PropShape(prop: Prop) {

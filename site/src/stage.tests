@@ -116,3 +116,17 @@ test "at any size of window, the page opens with all of the stage showing" {
     }
   }
 }
+
+test "the pencil's row of props covers none of the stage, and leaves the pad in the window" {
+  set_time_limit(120s)
+  tab = open_tab("/?act=circus-1")
+  tab.press("n")
+  for (width, height) in [(320, 640), (390, 800), (601, 640), (860, 741), (861, 640), (1280, 800)] {
+    tab.resize(width, height)
+    desk = tab.bounding_box(css(".desk"))
+    expect not desk.overlaps(tab.bounding_box(css(".stage")))
+    expect desk.y + desk.height <= F64(height) + 1.0
+    expect not tab.overflows_horizontally(css(".pad"))
+      and not tab.overflows_horizontally(css(".prop-row"))
+  }
+}
