@@ -72,7 +72,7 @@ fn how_often(deed: [Str], route: Route) -> Int {
 }
 
 // Every way from this hand to one that holds the prop for the bow.
-fn routes_from(act: Act, from: Int) -> List<Route> {
+pub fn routes_from(act: Act, from: Int) -> List<Route> {
   if act.roles[from] == :keeps { return [[]] }
   var found = List<Route>()
   for to in 0..act.roles.size {

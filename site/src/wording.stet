@@ -8,6 +8,9 @@ pub fn notation(throw: Throw) -> Text {
   if throw.is_pass { "{throw.height}p" } else { "{throw.height}" }
 }
 
+// Such as "1p 2".
+pub fn route_name(route: [Flight]) -> Text { route.map(flight => notation(flight.throw)).join(" ") }
+
 // Such as "Ida on beat 3".
 pub fn place(hand: Hand) -> Text { "{juggler_of(hand).title} on beat {beat_of(hand) + 1}" }
 
