@@ -18,6 +18,11 @@ hgroup { margin: 0 8px 6px; padding-bottom: 6px; border-bottom: 3px double #cfae
 hgroup p { margin: 0; color: var(--faded); font-size: 0.72rem; letter-spacing: 0.12em; text-transform: uppercase }
 h2 { margin: 0; color: var(--velvet); font-size: 1.45rem; font-style: italic }
 
+/* The chart stays in view beside a list of routes that's far down the page. */
+@media (min-width: 1051px) {
+  .desk { position: sticky; top: 8px }
+}
+
 @media (max-width: 1050px) {
   main { grid-template: "stage" "desk" "playbill" / minmax(0, 1fr) }
 }
@@ -26,6 +31,9 @@ h2 { margin: 0; color: var(--velvet); font-size: 1.45rem; font-style: italic }
 @media (max-width: 1050px) and (min-height: 640px) {
   main { display: flex; flex-direction: column }
   .desk { position: sticky; bottom: 0; order: 1; width: 100%; box-shadow: 0 -4px 14px #0005 }
+
+  /* This lets the last prop's routes scroll clear of the row that the pencil would add. */
+  .playbill:has(:global(.routes)) { padding-bottom: 44px }
 }
 
 @media (max-width: 600px) {

@@ -28,3 +28,6 @@ path { fill: none; stroke-linecap: round; vector-effect: non-scaling-stroke }
 
 .sketch { stroke: var(--ink); stroke-width: 2.5px; stroke-dasharray: 5 6; opacity: 0.75 }
 .thread { stroke: var(--ink); stroke-width: 1.5px; opacity: 0.35 }
+
+/* It's wide and pale, so that it shows beside a written throw, and isn't taken for one. */
+.route { stroke-width: 8px; stroke-linecap: butt; stroke-dasharray: 10 4; opacity: 0.5 }

@@ -5,6 +5,7 @@ import ./game
 import ./journeys
 import ./layout
 import ./prop_art { PropIcon }
+import ./route_picker
 import ./sketch
 
 pub view Arcs() {
@@ -16,6 +17,7 @@ pub view Arcs() {
     }
     for entrance in @tosses key entrance.hand { <Toss entrance={entrance}/> }
     for flight in chart.written_flights(game.throws) key flight { <Arc flight={flight}/> }
+    <SketchedRoute/>
     <Sketch/>
   </svg>
   for entrance in @tosses key entrance.hand {
@@ -32,6 +34,13 @@ view Sketch() {
     <path class="sketch" d={layout.arc(game.act, flight).svg()}/>
   } else if sketch.drag is some(drag) {
     <path class="thread" d="M {layout.center(game.act, drag.from).svg()} L {drag.at.svg()}"/>
+  }
+}
+
+view SketchedRoute() {
+  prop = route_picker.open_prop else return
+  for flight in route_picker.sketched key flight {
+    <path class="route" stroke={prop.color} d={layout.arc(game.act, flight).svg()}/>
   }
 }
 

@@ -2,7 +2,7 @@
 
 article {
   display: grid;
-  grid-template: auto 1fr / 36px 1fr;
+  grid-template: auto 1fr / 36px 1fr auto;
   column-gap: 10px;
   padding: 6px 8px;
   border-radius: 8px;
@@ -15,7 +15,7 @@ article {
 .portrait { grid-row: 1 / 3; width: 36px; height: 36px }
 h3 { margin: 0; font: 700 1rem/1.3 var(--font-heading) }
 h3 small { color: var(--faded); font: italic 0.82rem var(--font-heading) }
-ul { margin: 0; padding: 0; list-style: none }
+ul { grid-column: 2 / -1; margin: 0; padding: 0; list-style: none }
 li { display: flex; align-items: start; gap: 5px; margin: 0; padding: 1px 0; font-size: 0.9rem; line-height: 1.35 }
 
 .sentence { text-wrap: pretty }

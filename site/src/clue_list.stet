@@ -5,6 +5,8 @@ import ./clues { Clue, Standing }
 import ./game
 import ./journeys { Journey }
 import ./prop_art { PropIcon }
+import ./route_list { RouteList, RoutesButton }
+import ./route_picker
 import ./ticks
 import ./wording
 
@@ -26,6 +28,8 @@ view PropClues(journey: Journey) {
     <ul>
       for clue in @about_it key clue { <ClueLine clue={clue} journey={journey}/> }
     </ul>
+    <RoutesButton prop={@prop}/>
+    if route_picker.open_prop == @prop { <RouteList prop={@prop}/> }
   </article>
 }
 

@@ -50,3 +50,7 @@ pub fn press_each(tab: BrowserTab, keys: Str) {
 pub fn is_pencilled(tab: BrowserTab, hand: Int, prop: Prop) -> Bool {
   tab.count(css("#cell-{hand} .pencilled .outline .prop-shape[fill='{prop.color}']")) == 1
 }
+
+pub fn route_count(tab: BrowserTab) -> Text { tab.texts(css("#routes p")).join("") }
+
+pub fn listed_routes(tab: BrowserTab) -> List<Text> { tab.texts(css("#routes button")) }

@@ -11,6 +11,17 @@ pub fn notation(throw: Throw) -> Text {
 // Such as "1p 2".
 pub fn route_name(route: [Flight]) -> Text { route.map(flight => notation(flight.throw)).join(" ") }
 
+pub fn route_count(prop: Prop, count: Int, listed: Int) -> Text {
+  match count {
+    0 => "No route fits the {prop.name}."
+    1 => "1 route fits the {prop.name}."
+    else => {
+      rest = if listed < count { " Only the first {listed} are shown." } else { "" }
+      "{count.with_commas()} routes fit the {prop.name}.{rest}"
+    }
+  }
+}
+
 // Such as "Ida on beat 3".
 pub fn place(hand: Hand) -> Text { "{juggler_of(hand).title} on beat {beat_of(hand) + 1}" }
 

@@ -1,0 +1,52 @@
+.opener { grid-area: 1 / 3; align-self: start; min-height: 24px; height: 24px; margin-block: -3px; padding: 0 8px; background: #fffdf6; box-shadow: 0 0 0 1px #0002; font-size: 0.8rem }
+.opener[aria-expanded="true"] { background: var(--ink); color: var(--paper) }
+
+.routes {
+  --covered: 0px;
+  grid-column: 1 / -1;
+  margin-top: 4px;
+  padding: 6px 4px 4px;
+  border-left: 3px solid var(--prop);
+  border-radius: 6px;
+  background: var(--paper-shade);
+  outline: none;
+  scroll-margin-block: 10px calc(var(--covered) + 10px);
+}
+
+p { margin: 0 4px; font-size: 0.8rem; font-weight: 600 }
+
+/* Half a row shows at the bottom of a long list, so that it's seen to scroll. */
+.choices { display: flex; flex-wrap: wrap; gap: 4px; max-height: min(154px, 100dvh - var(--covered) - 60px); overflow-y: auto; padding: 4px }
+.choices:empty { padding-block: 0 }
+
+.choices button {
+  min-width: 40px;
+  min-height: 30px;
+  padding: 0 7px;
+  border: 1px solid #a8977c;
+  border-radius: 15px;
+  background: #fffdf6;
+  color: var(--ink);
+  font: 700 0.9rem var(--font-heading);
+  word-spacing: 0.08em;
+}
+
+.choices button:hover { background: #ffe28a }
+.choices button[aria-pressed="true"] { border-color: var(--ink); background: var(--ink); color: var(--paper) }
+
+/* Here the chart sticks to the bottom of the window, and covers up to this much with the pencil on. */
+@media (max-width: 1050px) and (min-height: 640px) {
+  .routes { --covered: 460px }
+}
+
+@media (max-width: 860px) and (min-height: 640px) {
+  .routes { --covered: 520px }
+}
+
+@media (max-width: 860px) and (min-height: 640px) and (max-height: 740px) {
+  .routes { --covered: 476px }
+}
+
+@media (max-width: 600px) and (min-height: 640px) {
+  .routes { --covered: 435px }
+}

@@ -1,0 +1,61 @@
+// The list of routes that's open, and the one that's picked from it to be sketched.
+import ./game
+import ./props { Prop }
+import ./route_finder { Route, routes_for }
+
+const most_listed = 30
+
+pub var open_prop: Prop? = none
+var picked: Route? = none
+
+live entrance = game.act.entrances().first_where(entrance => entrance.prop == @open_prop)
+live fitting: List<Route> = if @entrance is some(entrance) {
+  routes_for(game.puzzle, game.shown, entrance)
+} else {
+  []
+}
+
+pub live count = @fitting.size
+pub live listed: List<Route> = @fitting[..min(@count, most_listed)]
+
+// A route that has left the list leaves the chart too.
+pub live sketched: Route = if @picked is some(route) and @listed.has(route) { route } else { [] }
+
+task close_list {
+  restart on game.bill
+
+  close()
+}
+
+task forget_pick {
+  restart on game.is_solved
+
+  @picked = none
+}
+
+pub fn open(prop: Prop) {
+  if @open_prop != prop { @picked = none }
+  @open_prop = prop
+  Window.scroll_into_view("routes")
+}
+
+fn close() {
+  @open_prop = none
+  @picked = none
+}
+
+pub fn toggle(prop: Prop) {
+  if @open_prop == prop { close() } else { open(prop) }
+}
+
+// Picking it again rubs it out. A long chart scrolls to show as much of it as it can.
+pub fn pick(route: Route) {
+  if @picked == route {
+    @picked = none
+    return
+  }
+
+  @picked = route
+  Window.scroll_into_view("cell-{route[route.size - 1].landing()}")
+  Window.scroll_into_view("cell-{route[0].from}")
+}
