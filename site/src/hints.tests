@@ -1,12 +1,13 @@
 import random
+import ./billing { Number }
 import ./composer
-import ./samples { written }
+import ./samples { scribbled, strike, written }
 import ./venues { Venue }
 import ./journeys
 
 fn nudge_on(ida: Str, otto: Str) -> Text? {
   made = composer.compose(:street, 1)
-  hint_for(made, written(ida, otto))?.nudge(made.act)
+  hint_for(made, Work { throws: written(ida, otto) })?.nudge(made.act)
 }
 
 test "each reason has its own nudge" {
@@ -21,7 +22,7 @@ test "each reason has its own nudge" {
 
 test "a nudge names the prop whose routes force the throw" {
   made = composer.compose(:street, 2)
-  expect hint_for(made, chart.blank(made.act))?.nudge(made.act)
+  expect hint_for(made, Work { throws: chart.blank(made.act) })?.nudge(made.act)
     == "Try each route for the ring. All that fit have the same throw from Ida on beat 4."
 }
 
@@ -44,11 +45,50 @@ test "whatever right throws are written, there's a hint, and no clue shows as br
 }
 
 fn expect_encouragement(made: Puzzle, throws: Chart) {
-  expect (hint_for(made, throws) is some(:forced(_))) == (throws != made.solution)
+  expect (hint_for(made, Work { throws }) is some(:forced(_))) == (throws != made.solution)
   for journey in journeys.all(made.act, throws) {
     expect journey.ending is :waits | :bows
     for clue in made.clues.filter(clue => clue.prop == journey.entrance.prop) {
       expect clue.standing(made.act, journey.flights) != :broken
     }
   }
+}
+
+fn hint_on(ida: Str, otto: Str, notes: List<Note>) -> Hint? {
+  hint_for(composer.compose(:street, 1), Work { throws: written(ida, otto), notes })
+}
+
+test "wrong throws come first, and then the earliest wrong note, whenever it was taken" {
+  notes = [Note.holds(9, :club), :holds(4, :ring), strike(4, "2"), :holds(3, :ring), strike(0, "2")]
+  expect hint_on(". . . 1 . .", ". . . . . .", notes) is some(:mistake(_))
+  expect hint_on(". . . . . .", ". . . . . .", notes) == :wrong_note(strike(4, "2"))
+
+  // The throw hides that strike.
+  expect hint_on(". . 2 . . .", ". . . . . .", notes) == :wrong_note(:holds(4, :ring))
+  expect hint_on("1p . 2 2 . .", "2p 3 1p . . .", notes) is none
+}
+
+test "following the hints solves the act whatever is on it, and removes no right note" (
+  venue: Venue,
+  number: Number,
+  seed: u16,
+) {
+  set_time_limit(120s)
+  made = composer.compose(venue, number)
+  true_journeys = journeys.all(made.act, made.solution)
+  sound = scribbled(made, seed, 0)
+  expect hint_for(made, sound) == hint_for(made, Work { throws: sound.throws })
+
+  var work = scribbled(made, seed, 50)
+  right_notes = work.notes.filter(note => match note {
+    :strike(flight) => made.solution[flight.from] != flight.throw
+    :holds(hand, prop) => journeys.prop_in(true_journeys, hand) == prop
+  })
+
+  for _ in 0..2 * work.throws.size + work.notes.size {
+    hint = hint_for(made, work) else break
+    work = hint.carried_out(work)
+  }
+
+  expect work.throws == made.solution and right_notes.all(note => work.notes.has(note))
 }

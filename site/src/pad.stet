@@ -34,7 +34,7 @@ view HintButton() {
     <Icon name={icons.lightbulb}/>
     match prompter.hint {
       none => "Hint"
-      some(:mistake(_)) => "Erase it"
+      some(:mistake(_) | :wrong_note(_)) => "Erase it"
       some(:forced(_)) => "Show me"
     }
   </button>

@@ -95,6 +95,14 @@ pub fn Work.toggled(self, act: Act, note: Note) -> Work {
   Work { ..self, notes: if @notes.has(note) { others } else { others + [note] } }
 }
 
+pub fn Work.without(self, note: Note) -> Work {
+  claim result.throws == @throws
+  claim every other: Note { result.notes.has(other) == (@notes.has(other) and other != note) }
+  claim every act: Act { if are_in_place(@notes, act) { are_in_place(result.notes, act) } }
+
+  Work { ..self, notes: @notes.filter(other => other != note) }
+}
+
 pub fn Work.without_notes_in(self, hand: Hand) -> Work {
   claim result.throws == @throws
   claim every note: Note {

@@ -1,5 +1,5 @@
 import test_tabs { css, open_tab }
-import ./player { cells, put, remark }
+import ./player { cell, cells, is_pencilled, press_each, put, remark, route_count, strikes }
 
 with test_tabs
 
@@ -27,7 +27,7 @@ test "a wrong throw is pointed out, and can be erased" {
   put(tab, 1, "Pass 2")
   tab.click("Hint")
   expect remark(tab) == "Ida’s 2 on beat 1 isn’t part of this act."
-  tab.click(player.cell(1))
+  tab.click(cell(1))
   tab.click("Erase it")
   expect cells(tab) == ["", "2p", "", "", "", ""]
 }
@@ -49,4 +49,47 @@ test "hints alone solve the largest kind of act" {
   expect remark(tab).starts_with("Bravo!") and tab.count(css("li.kept")) == 13
   tab.press("h")
   expect remark(tab).starts_with("Bravo!")
+}
+
+// The ticket's case 4.
+test "a wrong note is pointed out, and a second press removes just that one" {
+  tab = open_tab("/")
+  tab.click("Pencil")
+  put(tab, 6, "Pencil in the ring")
+  tab.click("Routes for the teapot")
+  expect route_count(tab) == "No route fits the teapot."
+  expect tab.count(css(".collides, .crowded, .trouble-remark")) == 0
+  tab.click("Hint")
+  expect remark(tab) == "The ring never visits Ida on beat 4."
+  expect tab.count(css(".hinted[data-hand='6']")) == 1 and is_pencilled(tab, 6, :ring)
+  tab.click("Erase it")
+  expect tab.count(css(".pencilled")) == 0
+  tab.click("Routes for the teapot")
+  put(tab, 5, "Strike out pass 1")
+  tab.click("Strike out throw 3")
+  tab.click("Hint")
+  expect remark(tab) == "Otto’s 1p on beat 3 shouldn’t be struck out."
+  tab.click("Erase it")
+  expect strikes(tab, 5) == ["3"]
+  tab.click("Hint")
+  tab.click("Show me")
+  expect cells(tab) == ["", "", "", "", "1p", ""] and tab.is_checked("Pencil")
+}
+
+test "a hint erases a throw with Pencil on, and a note in the finale with Pencil off" {
+  tab = open_tab("/")
+  press_each(tab, "n 3 n 2 n right right right o h h")
+  expect cells(tab)[0] == "" and strikes(tab, 0) == ["3"] and is_pencilled(tab, 8, :ring)
+  press_each(tab, "n h")
+  expect tab.count(css(".hinted[data-hand='8']")) == 1
+  tab.press("h")
+  expect tab.count(css(".pencilled")) == 0 and strikes(tab, 0) == ["3"]
+}
+
+test "a hint goes when a note changes" {
+  tab = open_tab("/")
+  press_each(tab, "n 1 p h")
+  expect tab.is_visible("Erase it")
+  tab.click("Strike out pass 1")
+  expect tab.is_visible("Hint") and tab.count(css(".hinted")) == 0
 }
