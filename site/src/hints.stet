@@ -1,9 +1,11 @@
 // Hints come from the same deduction that made the puzzle, so each one has a reason.
-import ./act { Act, Flight, Hand }
+import ./act { Act, Entrance, Flight, Hand }
 import ./chart { Chart, completes, flight_from }
 import ./deduction { Step, is_justified, next_step }
 import ./pencil { Note, Work }
 import ./puzzle { Puzzle }
+import ./props { Prop }
+import ./route_finder { routes_for }
 import ./routes { visits }
 import ./wording { place }
 
@@ -53,7 +55,29 @@ pub fn hint_for(puzzle: Puzzle, work: Work) -> Hint? {
     return :wrong_note(note)
   }
 
-  :forced(try next_step(puzzle.act, puzzle.clues, work.throws))
+  :forced(try easiest_step(puzzle, work.throws))
+}
+
+// It isn't given the notes. When it needs routes, it takes the prop that has the fewest to try.
+fn easiest_step(puzzle: Puzzle, throws: Chart) -> Step? {
+  step = try next_step(puzzle.act, puzzle.clues, throws)
+  if step.reason is not :only_route(_) { return step }
+
+  leads = puzzle.act.entrances().filter_map(entrance => lead_from(puzzle, throws, entrance))
+  leads.min_by(lead => lead.route_count)?.step
+}
+
+data Lead { step: Step, route_count: Size }
+
+// The earliest throw from a blank circle that all of this prop's routes share.
+fn lead_from(puzzle: Puzzle, throws: Chart, entrance: Entrance) -> Lead? {
+  fitting = routes_for(puzzle, Work { throws }, entrance)
+  any_one = try fitting.first()
+  flight = try any_one.first_where(flight => {
+    throws[flight.from] is none and fitting.all(route => route.has(flight))
+  })
+
+  Lead { step: Step { flight, reason: :only_route(entrance.hand) }, route_count: fitting.size }
 }
 
 // A wrong note is a strike of the true throw, or a prop in a hand that it never visits.
@@ -99,6 +123,15 @@ pub fn Hint.hand(self) -> Hand {
       step.flight.from
     }
   }
+}
+
+// The prop whose routes are the reason, if they are.
+pub fn Hint.prop(self, act: Act) -> Prop? {
+  if self is :forced(step) and step.reason is :only_route(entrance) {
+    return act.entering(entrance)
+  }
+
+  none
 }
 
 // This says where to look and why, and leaves the number to the player.

@@ -92,3 +92,41 @@ test "following the hints solves the act whatever is on it, and removes no right
 
   expect work.throws == made.solution and right_notes.all(note => work.notes.has(note))
 }
+
+// The hand where the prop with the fewest routes enters, of those whose routes force a blank.
+fn best_entrance(made: Puzzle, throws: Chart) -> Hand? {
+  var best: Hand? = none, fewest = Int.max_value()
+  for entrance in made.act.entrances() {
+    fitting = routes_for(made, Work { throws }, entrance)
+    is_forcing = chart.written_flights(made.solution).any(flight => {
+      throws[flight.from] is none and fitting.all(route => route.has(flight))
+    })
+
+    if is_forcing and fitting.size < fewest {
+      best = entrance.hand
+      fewest = fitting.size
+    }
+  }
+
+  best
+}
+
+test "routes are a hint's last resort, and then it takes the first prop that has the fewest" {
+  set_time_limit(120s)
+  for bill in billing.programme() {
+    made = composer.compose(bill.venue, bill.number)
+    var work = Work { throws: chart.blank(made.act) }
+    while hint_for(made, work) is some(:forced(step)) {
+      simplest = next_step(made.act, made.clues, work.throws) else panic("there's always a step")
+      if simplest.reason is :only_route(_) {
+        expect step.reason is :only_route(entrance) and entrance == best_entrance(made, work.throws)
+      } else {
+        expect step == simplest
+      }
+
+      work = Hint.forced(step).carried_out(work)
+    }
+
+    expect work.throws == made.solution
+  }
+}

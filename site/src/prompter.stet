@@ -1,6 +1,7 @@
 // The hint that's showing. Asking once gives a nudge, and asking again carries it out.
 import ./game
 import ./hints { Hint }
+import ./route_picker
 
 pub var hint: Hint? = none
 
@@ -20,5 +21,8 @@ pub fn ask(moves_focus: Bool = false) {
   }
 
   @hint = hints.hint_for(game.puzzle, game.work)
-  if @hint is some(hint) { game.go_to(hint.hand(), moves_focus: moves_focus) }
+  if @hint is some(hint) {
+    if hint.prop(game.act) is some(prop) { route_picker.open(prop) }
+    game.go_to(hint.hand(), moves_focus: moves_focus)
+  }
 }

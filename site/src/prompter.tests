@@ -1,5 +1,7 @@
 import test_tabs { css, open_tab }
-import ./player { cell, cells, is_pencilled, press_each, put, remark, route_count, strikes }
+import ./player {
+  cell, cells, is_pencilled, listed_routes, press_each, put, remark, route_count, strikes,
+}
 
 with test_tabs
 
@@ -71,7 +73,9 @@ test "a wrong note is pointed out, and a second press removes just that one" {
   expect remark(tab) == "Otto’s 1p on beat 3 shouldn’t be struck out."
   tab.click("Erase it")
   expect strikes(tab, 5) == ["3"]
+  expect tab.count(css(".routes")) == 0
   tab.click("Hint")
+  expect route_count(tab) == "3 routes fit the teapot."
   tab.click("Show me")
   expect cells(tab) == ["", "", "", "", "1p", ""] and tab.is_checked("Pencil")
 }
@@ -92,4 +96,30 @@ test "a hint goes when a note changes" {
   expect tab.is_visible("Erase it")
   tab.click("Strike out pass 1")
   expect tab.is_visible("Hint") and tab.count(css(".hinted")) == 0
+}
+
+// Case 7.
+test "a hint opens the list of the prop with the fewest routes" {
+  tab = open_tab("/?act=hall-5")
+  put(tab, 0, "Throw 4")
+  put(tab, 8, "Pass 1")
+  put(tab, 11, "Throw 4")
+  tab.click("Routes for the club")
+  expect route_count(tab).starts_with("72 routes")
+  tab.click("Hint")
+  expect route_count(tab) == "2 routes fit the boot." and listed_routes(tab) == ["4 3", "4 4"]
+  expect remark(tab).starts_with("Try each route for the boot.")
+  tab.click("Show me")
+  expect tab.name_of(cell(4)) == "Ida on beat 3 throws the boot: 4"
+}
+
+// Case 8.
+test "on a phone, the list that a hint opens shows above the chart, with its cell" {
+  tab = open_tab("/?act=circus-3")
+  tab.resize(390, 800)
+  tab.click("Hint")
+  expect route_count(tab) == "1 route fits the boot." and listed_routes(tab) == ["5p"]
+  (list, hinted) = (tab.bounding_box(css("#routes")), tab.bounding_box(css(".hinted")))
+  expect list.y >= 0.0 and list.y + list.height <= tab.bounding_box(css(".desk")).y
+  expect hinted.x >= 48.0 and hinted.x + hinted.width <= 384.0
 }
