@@ -110,6 +110,13 @@ test "the rules are beside the smaller acts, and in the help everywhere" {
   expect tab.count(css("dialog")) == 0 and cells(tab)[0] == ""
 }
 
+test "the help explains the pencil and the routes, and lists the pencil's keys" {
+  tab = open_tab("/")
+  tab.click("How to play")
+  expect tab.texts(css("dialog h3"))[2..] == ["Taking notes", "Routes and hints"]
+  expect tab.is_visible("Pencil on or off") and tab.is_visible("Pencil in the next prop")
+}
+
 test "on a phone, the page doesn't scroll sideways, and the chart and its pad stay in view" {
   tab = open_tab("/?act=circus-1")
   tab.resize(390, 760)

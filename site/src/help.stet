@@ -40,6 +40,20 @@ pub view Help(on.close) {
     <p>
       "Pick a circle and then a number, or drag from the circle to where the throw lands. With a keyboard, move with the arrows and type the number."
     </p>
+    <h3>"Taking notes"</h3>
+    <p>
+      "Turn on Pencil, and the numbers and dragging strike a throw out of a blank circle instead of writing it. To strike a pass by keyboard, type its number and then P. You can also pick a circle or a finale square, and pencil in the prop that you think visits it, which shows as an outline on a slip of paper."
+    </p>
+    <p>
+      "Repeat a note to remove it. With Pencil on, Erase clears the selected hand’s notes. Writing a throw hides its circle’s strikes until it’s erased. Notes never cause a collision, or stop a win."
+    </p>
+    <h3>"Routes and hints"</h3>
+    <p>
+      "A prop’s Routes button counts its ways to the finale that fit its clues, your throws and your notes, and lists the first 30. “1p 2” is a 1p and then a 2. Pick a route to sketch it on the chart, which writes nothing. If none fits, a throw or a note is wrong."
+    </p>
+    <p>
+      "Hint points out a wrong throw or a wrong note first. Otherwise it says where to look, and opens a list of routes if you need one. Press it again to have it carried out."
+    </p>
     <shortcuts.Sheet commands={keys.commands}/>
   </dialog.Dialog>
 }

@@ -23,7 +23,7 @@ pub type Action =
 pub live commands: List<Command<Action>> = [
   Command { id: :toggle_pass, label: "Make it a pass, or not", keys: "p" },
   Command { id: :toggle_pencil, label: "Pencil on or off", keys: "n" },
-  Command { id: :pencil_next_prop, label: "Pencil in the next object", keys: "o" },
+  Command { id: :pencil_next_prop, label: "Pencil in the next prop", keys: "o" },
   Command { id: :erase, label: "Erase", keys: "backspace" },
   Command { id: :follow, label: "Follow the throw", keys: "f" },
   Command { id: :hint, label: "Hint", keys: "h" },
