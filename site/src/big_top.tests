@@ -1,7 +1,7 @@
 // The proofs stop at the views, so this reads back what they draw of one large act. Its routes were
 // followed by hand.
 import test_tabs { BrowserTab, css, open_tab, wait }
-import ./player { put, type_chart }
+import ./player { cell, press_each, put, type_chart }
 import ./props { Prop }
 import ./samples { written }
 
@@ -74,4 +74,28 @@ test "of several tosses, only the one that's hit is highlighted" {
   put(tab, 10, "Throw 1")
   expect tab.count(css(".toss.collides")) == 1
     and tab.count(css(".toss.collides[data-to='12']")) == 1
+}
+
+test "on a phone, a full set of notes keeps to its column, and nothing covers a strike" {
+  set_time_limit(120s)
+  tab = open_act()
+  tab.resize(390, 800)
+  press_each(tab, "1 n")
+
+  // Both hands of beat 2 get all ten strikes. Ida's has one prop thrown to it, and another
+  // pencilled.
+  for hand in [2, 3] {
+    tab.click(cell(hand))
+    press_each(tab, "1 p 2 p 3 p 4 p 5 p 1 2 3 4 5 o o")
+  }
+
+  props_shown = tab.bounding_boxes(css(".pencilled, .carried"))
+  (left, right) = (tab.bounding_box(cell(0)), tab.bounding_box(css("#cell-4")))
+  strikes = tab.bounding_boxes(css(".strikes s"))
+  expect strikes.size == 20 and tab.count(css("#cell-2 .pencilled, #cell-2 .carried")) == 2
+  for at, strike in strikes {
+    expect strike.height >= 12.0
+    expect left.x + left.width < strike.x and strike.x + strike.width < right.x
+    expect (props_shown + strikes[..at]).all(other => not other.overlaps(strike))
+  }
 }

@@ -41,8 +41,9 @@
 .hand:has(+ .strikes s:nth-child(5)) { scale: 1.17 }
 
 /* The strikes and the two kinds of prop make room for each other. */
-.strikes ~ .carried { translate: -2px -11px }
-.strikes ~ .carried.otto { translate: -2px 11px }
+.strikes ~ .carried { --away: 13px; translate: 0 calc(-1 * var(--away)) }
+.strikes ~ .carried.otto { translate: 0 var(--away) }
+.strikes:has(s:nth-child(5)) ~ .carried { --away: 19px }
 .strikes:has(~ .pencilled.ida) { inset-block: -4px 10px }
 .strikes:has(~ .pencilled.otto) { inset-block: 10px -4px }
 
