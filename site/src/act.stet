@@ -24,6 +24,17 @@ pub Throw is Json
 // The same number as a pass, or a pass as a plain throw.
 pub fn Throw.flipped(self) -> Throw { Throw { ..self, is_pass: not @is_pass } }
 
+// Lower comes first, and then plain before pass.
+pub spec fn is_lower(one: Throw, other: Throw) -> Bool {
+  one.height < other.height or (one.height == other.height and other.is_pass and not one.is_pass)
+}
+
+pub spec fn are_rising(throws: [Throw]) -> Bool {
+  every later in 0..throws.size {
+    every earlier in 0..later { is_lower(throws[earlier], throws[later]) }
+  }
+}
+
 // A throw in its place on the chart.
 pub data Flight { from: Size, throw: Throw }
 pub Flight is Json
@@ -112,6 +123,8 @@ pub fn Act.throws(self) -> List<Throw> {
   claim every later in 0..result.size {
     every earlier in 0..later { result[earlier] != result[later] }
   }
+
+  claim are_rising(result)
 
   var throws = List<Throw>()
   for height in 1..=@highest {

@@ -39,6 +39,7 @@ view Sketch() {
 
 view SketchedRoute() {
   prop = route_picker.open_prop else return
+
   for flight in route_picker.sketched key flight {
     <path class="route" stroke={prop.color} d={layout.arc(game.act, flight).svg()}/>
   }

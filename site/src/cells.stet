@@ -36,7 +36,9 @@ pub view Cell(hand: Hand) {
       <span class="rest" role="img" aria-label="{wording.place(hand)} rests">"rest"</span>
     }
     if game.shown.pencilled_in(hand) is some(pencilled) {
-      <span class="pencilled {juggler_of(hand).name}"><PropIcon prop={pencilled} is_pencilled={true}/></span>
+      <span class="pencilled {juggler_of(hand).name}">
+        <PropIcon prop={pencilled} is_pencilled={true}/>
+      </span>
     }
   </div>
 }

@@ -1,13 +1,15 @@
 // Hints come from the same deduction that made the puzzle, so each one has a reason.
-import ./act { Act, Entrance, Flight, Hand }
+import ./act { Act, Entrance, Flight, Hand, Throw }
 import ./chart { Chart, completes, flight_from }
 import ./deduction { Step, is_justified, next_step }
-import ./pencil { Note, Work }
+import ./pencil { Note, Work, is_wrong }
 import ./puzzle { Puzzle }
 import ./props { Prop }
 import ./route_finder { routes_for }
-import ./routes { visits }
+import ./routes
 import ./wording { place }
+
+part proofs/hints
 
 pub type Hint = mistake(Flight) | wrong_note(Note) | forced(Step)
 
@@ -36,6 +38,9 @@ pub fn hint_for(puzzle: Puzzle, work: Work) -> Hint? {
     work.throws[step.flight.from] is none and puzzle.solution[step.flight.from] == step.flight.throw
   }
 
+  claim if result is some(:mistake(flight)) { flight.from < work.throws.size }
+  claim if result is some(:forced(step)) { step.flight.from < work.throws.size }
+
   // The reason that a hint gives is true, and there's a hint until the chart is solved.
   claim if result is some(:forced(step)) {
     is_justified(puzzle.act, puzzle.clues, work.throws, step)
@@ -60,33 +65,110 @@ pub fn hint_for(puzzle: Puzzle, work: Work) -> Hint? {
 
 // It isn't given the notes. When it needs routes, it takes the prop that has the fewest to try.
 fn easiest_step(puzzle: Puzzle, throws: Chart) -> Step? {
+  proved require completes(puzzle.solution, throws)
+
+  claim (result is none) == (throws == puzzle.solution)
+  claim if result is some(step) { is_sound(puzzle, throws, step) }
+
+  // No prop whose routes force a throw has fewer, and none that's listed earlier has as few.
+  claim if result is some(step) and step.reason is :only_route(hand) {
+    any own in puzzle.act.entrances() {
+      own.hand == hand and every other in puzzle.act.entrances() {
+        if forces_a_throw(puzzle, throws, other) {
+          (routes_for(puzzle, Work { throws }, own).size, own.hand)
+            <= (routes_for(puzzle, Work { throws }, other).size, other.hand)
+        }
+      }
+    }
+  }
+
   step = try next_step(puzzle.act, puzzle.clues, throws)
   if step.reason is not :only_route(_) { return step }
 
-  leads = puzzle.act.entrances().filter_map(entrance => lead_from(puzzle, throws, entrance))
-  leads.min_by(lead => lead.route_count)?.step
+  entrances = puzzle.act.entrances()
+  var best: Lead? = none
+  for at, entrance in entrances {
+    invariant if best is some(lead) {
+      is_sound(puzzle, throws, lead.step)
+        and lead.step.reason == :only_route(lead.entrance.hand)
+        and lead.route_count == routes_for(puzzle, Work { throws }, lead.entrance).size
+        and entrances[..at].has(lead.entrance)
+    }
+
+    invariant every other in entrances[..at] {
+      if forces_a_throw(puzzle, throws, other) {
+        best is some(lead)
+          and (lead.route_count, lead.entrance.hand)
+            <= (routes_for(puzzle, Work { throws }, other).size, other.hand)
+      }
+    }
+
+    lead = lead_from(puzzle, throws, entrance) else continue
+    if best is some(rival) and rival.route_count <= lead.route_count { continue }
+    best = lead
+  }
+
+  prove any entrance in entrances {
+    step.reason == :only_route(entrance.hand) and forces_a_throw(puzzle, throws, entrance)
+  }
+
+  best?.step
 }
 
-data Lead { step: Step, route_count: Size }
+// Whether the step fills a blank with the solution's throw, for a true reason.
+spec fn is_sound(puzzle: Puzzle, throws: Chart, step: Step) -> Bool {
+  throws.get(step.flight.from) is some(none)
+    and flight_from(puzzle.solution, step.flight.from) == step.flight
+    and is_justified(puzzle.act, puzzle.clues, throws, step)
+}
+
+spec fn forces_a_throw(puzzle: Puzzle, throws: Chart, entrance: Entrance) -> Bool {
+  any flight: Flight {
+    throws.get(flight.from) is some(none) and is_justified(puzzle.act, puzzle.clues, throws, Step {
+      flight,
+      reason: :only_route(entrance.hand),
+    })
+  }
+}
+
+data Lead { entrance: Entrance, step: Step, route_count: Size }
 
 // The earliest throw from a blank circle that all of this prop's routes share.
 fn lead_from(puzzle: Puzzle, throws: Chart, entrance: Entrance) -> Lead? {
+  proved require completes(puzzle.solution, throws)
+  proved require puzzle.act.entering(entrance.hand) == entrance.prop
+
+  claim (result is not none) == forces_a_throw(puzzle, throws, entrance)
+  claim if result is some(lead) {
+    is_sound(puzzle, throws, lead.step)
+      and lead.entrance == entrance
+      and lead.step.reason == :only_route(entrance.hand)
+      and lead.route_count == routes_for(puzzle, Work { throws }, entrance).size
+  }
+
+  proof route_finder.the_true_route_fits(puzzle, Work { throws }, entrance)
+  proof route_finder.fitting_routes_are_open(puzzle, throws, entrance)
+  proof routes.routes_are_unbroken(puzzle.solution, entrance.hand)
   fitting = routes_for(puzzle, Work { throws }, entrance)
+  spec true_route = routes.follow(puzzle.solution, entrance.hand)
+  prove fitting.has(true_route)
+  prove every flight in true_route { flight_from(puzzle.solution, flight.from) == flight }
+  prove every flight: Flight {
+    is_justified(puzzle.act, puzzle.clues, throws, Step {
+      flight,
+      reason: :only_route(entrance.hand),
+    }) == every route in fitting { route.has(flight) }
+  }
+
   any_one = try fitting.first()
   flight = try any_one.first_where(flight => {
     throws[flight.from] is none and fitting.all(route => route.has(flight))
   })
 
-  Lead { step: Step { flight, reason: :only_route(entrance.hand) }, route_count: fitting.size }
-}
-
-// A wrong note is a strike of the true throw, or a prop in a hand that it never visits.
-pub spec fn is_wrong(puzzle: Puzzle, note: Note) -> Bool {
-  match note {
-    :strike(flight) => flight_from(puzzle.solution, flight.from) == flight
-    :holds(hand, prop) => every start in 0..puzzle.act.hands() {
-      if puzzle.act.entering(start) == prop { not visits(puzzle.solution, start, hand) }
-    }
+  Lead {
+    entrance,
+    step: Step { flight, reason: :only_route(entrance.hand) },
+    route_count: fitting.size,
   }
 }
 
@@ -109,6 +191,25 @@ pub fn Hint.carried_out(self, work: Work) -> Work {
     :mistake(flight) => work.with_cell(flight.from, none)
     :wrong_note(note) => work.without(note)
     :forced(step) => work.with_cell(step.flight.from, step.flight.throw)
+  }
+}
+
+// Following the hints solves the act, since each one leaves less to do, until there's none.
+pub proof fn each_hint_gets_closer(puzzle: Puzzle, work: Work) {
+  require work.throws.size == puzzle.solution.size
+
+  claim if hint_for(puzzle, work) is some(hint) {
+    after = hint.carried_out(work)
+    after.throws.size == work.throws.size
+      and 0 <= left_to_do(puzzle, after) < left_to_do(puzzle, work)
+  }
+
+  hint = hint_for(puzzle, work) else return
+  match hint {
+    :mistake(flight) => one_cell_counts_alone(puzzle.solution, work.throws, flight.from, none)
+    :wrong_note(_) => {}
+    :forced(step) =>
+      one_cell_counts_alone(puzzle.solution, work.throws, step.flight.from, step.flight.throw)
   }
 }
 

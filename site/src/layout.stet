@@ -56,8 +56,9 @@ pub fn toss(act: Act, hand: Hand) -> Curve {
 
 pub type Direction = left | right | up | down
 
-// The nearest cell in that direction that can be selected. To the right of the last comes the end of
-// the finale, since there's no other way to scroll to that by keyboard. Other edges stop the move.
+// The nearest cell in that direction that can be selected. To the right of the last comes the end
+// of the finale, since there's no other way to scroll to that by keyboard. Other edges stop the
+// move.
 pub fn neighbor(act: Act, from: Hand, direction: Direction, can_select: fn(Hand) -> Bool) -> Hand {
   row = match direction {
     :left | :right => juggler_of(from)

@@ -3,6 +3,8 @@ import json { Json }
 import ./act { Act, Flight, Hand, Throw }
 import ./chart { Chart, flight_from }
 import ./props { Prop }
+import ./puzzle { Puzzle }
+import ./routes { visits }
 
 pub type Note =
   | strike(Flight)                 // This throw isn't the one.
@@ -97,8 +99,15 @@ pub fn Work.toggled(self, act: Act, note: Note) -> Work {
 
 pub fn Work.without(self, note: Note) -> Work {
   claim result.throws == @throws
-  claim every other: Note { result.notes.has(other) == (@notes.has(other) and other != note) }
-  claim every act: Act { if are_in_place(@notes, act) { are_in_place(result.notes, act) } }
+  claim every other: Note {
+    result.notes.has(other) == (@notes.has(other) and other != note)
+  }
+
+  claim every act: Act {
+    if are_in_place(@notes, act) { are_in_place(result.notes, act) }
+  }
+
+  claim if @notes.has(note) { result.notes.size < @notes.size }
 
   Work { ..self, notes: @notes.filter(other => other != note) }
 }
@@ -119,7 +128,19 @@ pub fn Work.without_notes_in(self, hand: Hand) -> Work {
 pub fn Work.with_cell(self, hand: Hand, cell: Throw?) -> Work {
   require hand < @throws.size
 
+  claim result.throws == @throws.with_item_at(hand, cell) and result.notes == @notes
+
   var changed = self
   changed.throws[hand] = cell
   changed
+}
+
+// A wrong note is a strike of the true throw, or a prop in a hand that it never visits.
+pub spec fn is_wrong(puzzle: Puzzle, note: Note) -> Bool {
+  match note {
+    :strike(flight) => flight_from(puzzle.solution, flight.from) == flight
+    :holds(hand, prop) => every start in 0..puzzle.act.hands() {
+      if puzzle.act.entering(start) == prop { not visits(puzzle.solution, start, hand) }
+    }
+  }
 }

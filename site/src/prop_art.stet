@@ -2,7 +2,9 @@
 import ./props { Prop }
 
 pub view PropIcon(prop: Prop, is_pencilled: Bool = false) {
-  <svg class="prop-icon" class.outline={is_pencilled} viewBox="-22 -22 44 44" aria-hidden="true"><PropShape prop={prop}/></svg>
+  <svg class="prop-icon" class.outline={is_pencilled} viewBox="-22 -22 44 44" aria-hidden="true">
+    <PropShape prop={prop}/>
+  </svg>
 }
 
 pub view PropShape(prop: Prop) {

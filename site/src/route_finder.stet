@@ -1,10 +1,12 @@
 // The routes that a prop could still take, given the player's throws and notes.
-import ./act { Act, Entrance, Flight, Hand, Throw }
-import ./chart { fate, flight_from, lands_in }
-import ./clues { Clue }
+import ./act { Act, Entrance, Flight, Hand, Throw, are_rising, is_lower }
+import ./chart { Chart, completes, fate, flight_from, lands_in }
+import ./clues
+import ./deduction { is_open_route }
 import ./options { Options, has_no_repeats, is_route, offers }
-import ./pencil { Work }
+import ./pencil { Work, is_wrong }
 import ./puzzle { Puzzle }
+import ./routes { flights_after, visits }
 
 pub type Route = List<Flight>
 
@@ -42,10 +44,24 @@ pub spec fn is_clear(act: Act, work: Work, flight: Flight) -> Bool {
     }
 }
 
-// They're in order throw by throw: lower first, and then plain before pass.
+// Routes are ordered throw by throw.
+pub spec fn comes_before(one: [Flight], other: [Flight]) -> Bool {
+  claim if result { one != other }
+
+  if one.is_empty() or other.is_empty() { return false }
+  if one[0] == other[0] { return comes_before(one[1..], other[1..]) }
+  is_lower(one[0].throw, other[0].throw)
+}
+
+pub spec fn are_in_order(listed: [Route]) -> Bool {
+  every later in 0..listed.size {
+    every earlier in 0..later { comes_before(listed[earlier], listed[later]) }
+  }
+}
+
 pub fn routes_for(puzzle: Puzzle, work: Work, entrance: Entrance) -> List<Route> {
   claim every route: Route { result.has(route) == fits(puzzle, work, entrance, route) }
-  claim has_no_repeats(result)
+  claim has_no_repeats(result) and are_in_order(result)
 
   act = puzzle.act
   options = List.filled_by(act.hands(), from => clear_throws(act, work, from))
@@ -65,7 +81,7 @@ fn clear_throws(act: Act, work: Work, from: Size) -> List<Throw> {
     result.has(throw) == is_clear(act, work, Flight { from, throw })
   }
 
-  claim has_no_repeats(result)
+  claim are_rising(result)
 
   if not act.must_throw(from) { return [] }
   written = flight_from(work.throws, from)
@@ -80,21 +96,90 @@ fn clear_throws(act: Act, work: Work, from: Size) -> List<Throw> {
 // Every way on from this hand, by these throws.
 fn routes_from(act: Act, options: Options, from: Hand) -> List<Route> {
   require options.size == act.hands()
+  proved require every throws in options { are_rising(throws) }
   decreases max(0, options.size - from)
 
-  claim every route: Route {
-    result.has(route)
-      == (is_route(act, from, route) and every flight in route { offers(options, flight) })
-  }
-
-  claim if every throws in options { has_no_repeats(throws) } { has_no_repeats(result) }
+  claim every route: Route { result.has(route) == is_way(act, options, from, route) }
+  claim are_in_order(result)
 
   if not act.must_throw(from) { return [[]] }
   var found = List<Route>()
-  for throw in options[from] {
+  for at, throw in options[from] {
+    invariant are_in_order(found)
+    invariant every route: Route {
+      found.has(route)
+        == (is_way(act, options, from, route) and options[from][..at].has(route[0].throw))
+    }
+
     flight = Flight { from, throw }
-    for rest in routes_from(act, options, flight.landing()) { found.push([flight] + rest) }
+    longer = led_by(flight, routes_from(act, options, flight.landing()))
+    prove every route: Route {
+      longer.has(route) == (is_way(act, options, from, route) and route[0].throw == throw)
+    }
+
+    prove every earlier in found {
+      every later in longer { comes_before(earlier, later) }
+    }
+
+    found.append(longer)
   }
 
   found
+}
+
+spec fn is_way(act: Act, options: Options, from: Hand, route: [Flight]) -> Bool {
+  is_route(act, from, route) and every flight in route { offers(options, flight) }
+}
+
+fn led_by(flight: Flight, rests: [Route]) -> List<Route> {
+  claim every route: Route {
+    result.has(route) == (route.first() == flight and rests.has(route[1..]))
+  }
+
+  claim if are_in_order(rests) { are_in_order(result) }
+
+  prove every route: Route {
+    if route.first() == flight { route == [flight] + route[1..] }
+  }
+
+  rests.map(rest => [flight] + rest)
+}
+
+// While the throws and notes are right, the prop's true route is among those that fit.
+pub proof fn the_true_route_fits(puzzle: Puzzle, work: Work, entrance: Entrance) {
+  require puzzle.act.entering(entrance.hand) == entrance.prop
+  require completes(puzzle.solution, work.throws) and pencil.are_in_place(work.notes, puzzle.act)
+  require every note in work.notes { work.hides(note) or not is_wrong(puzzle, note) }
+
+  claim fits(puzzle, work, entrance, flights_after(puzzle.solution, entrance.hand))
+
+  spec (act, full) = (puzzle.act, puzzle.solution)
+  spec route = flights_after(full, entrance.hand)
+  options.solutions_have_routes(act, options.options_for(act, work.throws), full, entrance.hand)
+  routes.routes_are_unbroken(full, entrance.hand)
+  routes.visits_are_landings(full, entrance.hand)
+  prove every flight in route { is_clear(act, work, flight) }
+  prove every other in 0..act.hands() {
+    every hand: Hand {
+      if other != entrance.hand and act.entering(other) is not none {
+        not (visits(full, entrance.hand, hand) and visits(full, other, hand))
+      }
+    }
+  } by {
+    routes.props_never_meet(act, full, entrance.hand, other, hand)
+  }
+}
+
+// With right throws and no notes, these are the routes that the deduction goes by.
+pub proof fn fitting_routes_are_open(puzzle: Puzzle, throws: Chart, entrance: Entrance) {
+  require puzzle.act.entering(entrance.hand) == entrance.prop and completes(puzzle.solution, throws)
+
+  claim every route: Route {
+    fits(puzzle, Work { throws }, entrance, route)
+      == is_open_route(puzzle.act, puzzle.clues, throws, entrance.hand, route)
+  }
+
+  prove every flight: Flight {
+    is_clear(puzzle.act, Work { throws }, flight) == options.is_open(puzzle.act, throws, flight)
+  }
 }

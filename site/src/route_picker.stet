@@ -9,6 +9,7 @@ pub var open_prop: Prop? = none
 var picked: Route? = none
 
 live entrance = game.act.entrances().first_where(entrance => entrance.prop == @open_prop)
+
 live fitting: List<Route> = if @entrance is some(entrance) {
   routes_for(game.puzzle, game.shown, entrance)
 } else {
