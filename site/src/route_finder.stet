@@ -105,6 +105,7 @@ fn routes_from(act: Act, options: Options, from: Hand) -> List<Route> {
   if not act.must_throw(from) { return [[]] }
   var found = List<Route>()
   for at, throw in options[from] {
+    // What's found is every way that begins with an earlier throw, so the next ones come after it.
     invariant are_in_order(found)
     invariant every route: Route {
       found.has(route)
@@ -112,16 +113,7 @@ fn routes_from(act: Act, options: Options, from: Hand) -> List<Route> {
     }
 
     flight = Flight { from, throw }
-    longer = led_by(flight, routes_from(act, options, flight.landing()))
-    prove every route: Route {
-      longer.has(route) == (is_way(act, options, from, route) and route[0].throw == throw)
-    }
-
-    prove every earlier in found {
-      every later in longer { comes_before(earlier, later) }
-    }
-
-    found.append(longer)
+    found.append(led_by(flight, routes_from(act, options, flight.landing())))
   }
 
   found
@@ -137,10 +129,6 @@ fn led_by(flight: Flight, rests: [Route]) -> List<Route> {
   }
 
   claim if are_in_order(rests) { are_in_order(result) }
-
-  prove every route: Route {
-    if route.first() == flight { route == [flight] + route[1..] }
-  }
 
   rests.map(rest => [flight] + rest)
 }

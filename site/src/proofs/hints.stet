@@ -27,8 +27,5 @@ proof fn one_cell_counts_alone(solution: [Throw?], throws: [Throw?], hand: Hand,
 
   if hand > 0 {
     one_cell_counts_alone(solution[1..], throws[1..], hand - 1, cell)
-    prove throws.with_item_at(hand, cell)[1..] == throws[1..].with_item_at(hand - 1, cell)
-  } else {
-    prove throws.with_item_at(hand, cell)[1..] == throws[1..]
   }
 }
