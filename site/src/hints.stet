@@ -56,9 +56,7 @@ pub fn hint_for(puzzle: Puzzle, work: Work) -> Hint? {
 
   if puzzle.is_solved_by(work.throws) { return none }
   wrong_notes = work.notes.filter(note => not work.hides(note) and contradicts(puzzle, note))
-  if wrong_notes.min_by(note => (note.hand(), note is :holds(_, _))) is some(note) {
-    return :wrong_note(note)
-  }
+  if wrong_notes.min_by(note => note.rank()) is some(note) { return :wrong_note(note) }
 
   :forced(try easiest_step(puzzle, work.throws))
 }

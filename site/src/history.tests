@@ -1,6 +1,6 @@
 import test_tabs { BrowserTab, css, open_tab }
 import ./act { Height }
-import ./player { cell, cells, put }
+import ./player { cell, cells, press_each, put, strikes }
 
 with test_tabs
 
@@ -25,23 +25,27 @@ test "Start over can be undone after a look at another act" {
   expect cells(tab) == ["1p", "", "", "", "", ""]
 }
 
-type Move = write(height: Height) | start_over | undo | redo | other_act
+type Move = write(height: Height) | strike | start_over | undo | redo | other_act
 data Turn { is_second_tab: Bool, move: Move }
 type Turns = List<Turn> where it.size <= 16
 
-// The first two cells of a chart. Each tab writes in one of them.
-type Pair = List<Text>
+// The first two cells of a chart. Each tab writes in one of them, or strikes a 1 out of it.
+data Circle { throw: Text = "", is_struck: Bool = false }
+type Pair = List<Circle>
+
+const blank: Pair = [Circle {}, Circle {}]
 
 // Every version of an act's chart that one tab has been through, and which of them it's at.
-data Versions { all: List<Pair> = [["", ""]], at: Int = 0 }
+data Versions { all: List<Pair> = [blank], at: Int = 0 }
 
 // Returns the chart as the move leaves it.
 fn Versions.play(edit self, shown: Pair, hand: Int, move: Move) -> Pair {
   is_as_left = @all[@at] == shown
   var changed = copy shown
   match move {
-    :write(height) if height <= 3 => changed[hand] = "{height}"
-    :start_over => changed = ["", ""]
+    :write(height) if height <= 3 => changed[hand].throw = "{height}"
+    :strike if shown[hand].throw == "" => changed[hand].is_struck = not shown[hand].is_struck
+    :start_over => changed = blank
     :undo if is_as_left and @at > 0 => {
       @at -= 1
       return @all[@at]
@@ -64,6 +68,10 @@ fn Versions.play(edit self, shown: Pair, hand: Int, move: Move) -> Pair {
 fn make(tab: BrowserTab, hand: Int, move: Move, number: Int) {
   match move {
     :write(height) => tab.press_in(cell(hand), "{height}")
+    :strike => {
+      tab.press_in(cell(hand), "n")
+      press_each(tab, "1 n")
+    }
     :start_over => if tab.is_enabled("Start over") { tab.click("Start over") }
     :undo => tab.press("ctrl+z")
     :redo => tab.press("ctrl+shift+z")
@@ -84,14 +92,18 @@ test "a tab can undo and redo its work on any act, while the chart is as it left
     who = Int(turn.is_second_tab)
     if turn.move == :other_act { numbers[who] = 3 - numbers[who] }
     make(tabs[who], who, turn.move, numbers[who])
-    edit played = charts.get_or_insert(numbers[who], ["", ""])
+    edit played = charts.get_or_insert(numbers[who], blank)
     played = versions.get_or_insert((who, numbers[who]), Versions {}).play(played, who, turn.move)
 
     for i, tab in tabs {
-      shown = charts.get(numbers[i]) else ["", ""]
+      shown = charts.get(numbers[i]) else blank
       own = versions.get((i, numbers[i])) else Versions {}
       is_as_left = own.all[own.at] == shown
-      expect cells(tab)[..2] == shown
+      expect cells(tab)[..2] == shown.map(circle => circle.throw)
+      for hand, circle in shown {
+        expect (strikes(tab, hand) == ["1"]) == (circle.is_struck and circle.throw == "")
+      }
+
       expect tab.is_enabled("Undo") == (is_as_left and own.at > 0)
       expect tab.is_enabled("Redo") == (is_as_left and own.at + 1 < own.all.size)
     }

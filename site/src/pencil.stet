@@ -19,6 +19,15 @@ pub fn Note.hand(self) -> Size {
   }
 }
 
+// Notes are kept in this order, so that two charts that look the same are equal. It goes by time,
+// with a hand's strikes before its prop.
+pub fn Note.rank(self) -> (Size, Bool, Int, Bool) {
+  match self {
+    :strike(flight) => (flight.from, false, flight.throw.height, flight.throw.is_pass)
+    :holds(hand, _) => (hand, true, 0, false)
+  }
+}
+
 pub fn Note.has_a_place_in(self, act: Act) -> Bool {
   match self {
     :strike(flight) => act.has_room_for(flight)
@@ -93,8 +102,12 @@ pub fn Work.toggled(self, act: Act, note: Note) -> Work {
   claim if are_in_place(@notes, act) { are_in_place(result.notes, act) }
 
   if not @can_take(act, note) { return self }
-  others = @notes.filter(other => not note.takes_the_place_of(other))
-  Work { ..self, notes: if @notes.has(note) { others } else { others + [note] } }
+  var notes = @notes.filter(other => not note.takes_the_place_of(other))
+  if not @notes.has(note) {
+    notes.insert(notes.count(other => other.rank() < note.rank()), note)
+  }
+
+  Work { ..self, notes }
 }
 
 pub fn Work.without(self, note: Note) -> Work {

@@ -8,13 +8,13 @@ fn noted(notes: [Note]) -> Work {
 
 test "repeating a note removes it, and leaves the others" {
   work = noted([strike(3, "1p"), :holds(3, :hat), strike(3, "2"), strike(3, "1p")])
-  expect work.notes == [:holds(3, :hat), strike(3, "2")]
+  expect work.notes == [strike(3, "2"), :holds(3, :hat)]
   expect noted([:holds(8, :hat), :holds(8, :hat)]).notes == []
 }
 
 test "a second prop replaces the first, in that hand alone" {
   work = noted([:holds(3, :hat), :holds(4, :hat), strike(3, "2"), :holds(3, :ball)])
-  expect work.notes == [:holds(4, :hat), strike(3, "2"), :holds(3, :ball)]
+  expect work.notes == [strike(3, "2"), :holds(3, :ball), :holds(4, :hat)]
   expect work.pencilled_in(3) == :ball and work.pencilled_in(6) is none
 }
 
@@ -45,4 +45,9 @@ test "notes that couldn't have been taken don't belong to the act" {
   expect not belong_to([strike(3, "1"), strike(3, "1")], small_act())
   expect not belong_to([:holds(3, :hat), :holds(3, :ball)], small_act())
   expect not belong_to([:holds(0, :ball)], small_act())
+}
+
+test "the same notes make the same chart, in whatever order they were taken" {
+  notes = [Note.holds(4, :hat), strike(3, "2p"), :holds(3, :ball), strike(3, "2"), strike(3, "1p")]
+  expect noted(notes) == noted(notes.reversed())
 }
