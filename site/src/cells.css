@@ -66,6 +66,7 @@
 .aimed-at > :first-child { scale: 1.14; background: #fff2c4 }
 button.keeper { cursor: pointer }
 .hand:hover, button.keeper:hover { background: #fff2c4 }
+.hand:hover + .strikes, .aimed-at .strikes { --fill: #fff2c4 }
 .hand[aria-current="true"] + .strikes { --fill: #ffe28a }
 .hand[aria-current="true"], button.keeper[aria-current="true"] { background: #ffe28a; box-shadow: 0 0 0 2px var(--paper), 0 0 0 5px var(--ink) }
 [aria-current="true"]:focus-visible { outline: none }

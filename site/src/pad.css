@@ -78,3 +78,8 @@
 @media (max-width: 380px) {
   .number-row span, .prop-row span { display: none }
 }
+
+/* High contrast drops the background that draws the stroke. */
+@media (forced-colors: active) {
+  .struck { text-decoration: line-through }
+}

@@ -1,8 +1,8 @@
+.opener, .routes { --covered: 0px; scroll-margin-block: 10px calc(var(--covered) + 10px) }
 .opener { grid-area: 1 / 3; align-self: start; min-height: 24px; height: 24px; margin-block: -3px; padding: 0 8px; background: #fffdf6; box-shadow: 0 0 0 1px #0002; font-size: 0.8rem }
 .opener[aria-expanded="true"] { background: var(--ink); color: var(--paper) }
 
 .routes {
-  --covered: 0px;
   grid-column: 1 / -1;
   margin-top: 4px;
   padding: 6px 4px 4px;
@@ -10,7 +10,6 @@
   border-radius: 6px;
   background: var(--paper-shade);
   outline: none;
-  scroll-margin-block: 10px calc(var(--covered) + 10px);
 }
 
 p { margin: 0 4px; font-size: 0.8rem; font-weight: 600 }
@@ -36,17 +35,17 @@ p { margin: 0 4px; font-size: 0.8rem; font-weight: 600 }
 
 /* Here the chart sticks to the bottom of the window, and covers up to this much with the pencil on. */
 @media (max-width: 1050px) and (min-height: 640px) {
-  .routes { --covered: 460px }
+  .opener, .routes { --covered: 460px }
 }
 
 @media (max-width: 860px) and (min-height: 640px) {
-  .routes { --covered: 520px }
+  .opener, .routes { --covered: 520px }
 }
 
 @media (max-width: 860px) and (min-height: 640px) and (max-height: 740px) {
-  .routes { --covered: 476px }
+  .opener, .routes { --covered: 476px }
 }
 
 @media (max-width: 600px) and (min-height: 640px) {
-  .routes { --covered: 435px }
+  .opener, .routes { --covered: 435px }
 }

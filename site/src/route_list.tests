@@ -165,3 +165,15 @@ test "on a phone, the chart scrolls to a picked route" {
   tab.click("5p")
   expect is_in_window(tab, cell(12), 390, 800) and is_in_window(tab, css("#cell-23"), 390, 800)
 }
+
+test "on a phone, the chart doesn't cover a Routes button that Tab comes to" {
+  tab = open_tab("/?act=circus-3")
+  tab.resize(390, 800)
+  tab.focus("Routes for the club")
+  for prop in ["ball", "ring", "teapot", "fish", "boot"] {
+    tab.press("tab")
+    button = "Routes for the {prop}"
+    expect tab.is_focused(button) and is_in_window(tab, button, 390, 800)
+    expect not tab.bounding_box(button).overlaps(tab.bounding_box(css(".desk")))
+  }
+}
