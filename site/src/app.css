@@ -32,8 +32,8 @@ h2 { margin: 0; color: var(--velvet); font-size: 1.45rem; font-style: italic }
   main { display: flex; flex-direction: column }
   .desk { position: sticky; bottom: 0; order: 1; width: 100%; box-shadow: 0 -4px 14px #0005 }
 
-  /* This lets the last prop's routes scroll clear of the row that the pencil would add. */
-  .playbill:has(:global(.routes)) { padding-bottom: 44px }
+  /* This lets the last prop's routes scroll far enough to grow, and to clear the pencil's row. */
+  .playbill:has(:global(.routes)) { padding-bottom: 190px }
 }
 
 @media (max-width: 600px) {

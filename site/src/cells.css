@@ -38,6 +38,7 @@
 
 .strikes s { position: relative; background: var(--fill); box-shadow: 0 0 0 1px var(--fill); text-decoration: none }
 .strikes s::after { content: ""; position: absolute; inset: 6px -2px auto; border-top: 1px solid #b4552dcc; rotate: -35deg }
+.strikes:not(:has(s:nth-child(5))) { font-size: 14px; line-height: 13px }
 .hand:has(+ .strikes s:nth-child(5)) { scale: 1.17 }
 
 /* The strikes and the two kinds of prop make room for each other. */

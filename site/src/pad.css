@@ -36,7 +36,7 @@
 
 .number-row button.struck {
   background:
-    linear-gradient(to top right, transparent 48%, var(--graphite) 49% 51%, transparent 52%)
+    linear-gradient(to bottom right, transparent 48%, var(--graphite) 49% 51%, transparent 52%)
     var(--paper-shade);
   color: var(--faded);
 }

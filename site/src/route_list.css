@@ -1,4 +1,5 @@
-.opener, .routes { --covered: 0px; scroll-margin-block: 10px calc(var(--covered) + 10px) }
+.opener, .routes { --covered: 0px; --tallest: min(154px, 100dvh - var(--covered) - 70px) }
+.opener { scroll-margin-block: 10px calc(var(--covered) + 10px) }
 .opener { grid-area: 1 / 3; align-self: start; min-height: 24px; height: 24px; margin-block: -3px; padding: 0 8px; background: #fffdf6; box-shadow: 0 0 0 1px #0002; font-size: 0.8rem }
 .opener[aria-expanded="true"] { background: var(--ink); color: var(--paper) }
 
@@ -12,10 +13,11 @@
   outline: none;
 }
 
-p { margin: 0 4px; font-size: 0.8rem; font-weight: 600 }
+/* Opening a list scrolls to its count, and leaves room below that for the list to grow. */
+p { scroll-margin-block: 16px calc(var(--covered) + var(--tallest) + 14px); margin: 0 4px; font-size: 0.8rem; font-weight: 600 }
 
 /* Half a row shows at the bottom of a long list, so that it's seen to scroll. */
-.choices { display: flex; flex-wrap: wrap; gap: 4px; max-height: min(154px, 100dvh - var(--covered) - 60px); overflow-y: auto; padding: 4px }
+.choices { display: flex; flex-wrap: wrap; gap: 4px; max-height: var(--tallest); overflow-y: auto; padding: 4px }
 .choices:empty { padding-block: 0 }
 
 .choices button {

@@ -17,7 +17,9 @@ pub view RoutesButton(prop: Prop) {
 // It takes the focus from a route that no longer fits.
 pub view RouteList(prop: Prop) {
   <div class="routes" id="routes" role="group" aria-label="The {prop.name}’s routes" tabindex="-1">
-    <p role="status">{wording.route_count(prop, route_picker.count, route_picker.listed.size)}</p>
+    <p id="route-count" role="status">
+      {wording.route_count(prop, route_picker.count, route_picker.listed.size)}
+    </p>
     <div class="choices">
       for route in route_picker.listed key route {
         <button aria-pressed={route_picker.sketched == route} on.click={route_picker.pick(route)}>

@@ -177,3 +177,13 @@ test "on a phone, the chart doesn't cover a Routes button that Tab comes to" {
     expect not tab.bounding_box(button).overlaps(tab.bounding_box(css(".desk")))
   }
 }
+
+test "on a phone, a list that grows stays above the chart" {
+  tab = open_tab("/?act=circus-3")
+  tab.resize(390, 800)
+  tab.press("2")
+  expect routes_of(tab, "club") == []
+  press_each(tab, "backspace n")
+  expect listed_routes(tab).size == 30 and is_in_window(tab, css("#routes"), 390, 800)
+  expect not tab.bounding_box(css("#routes")).overlaps(tab.bounding_box(css(".desk")))
+}

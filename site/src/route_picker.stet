@@ -37,7 +37,7 @@ task forget_pick {
 pub fn open(prop: Prop) {
   if @open_prop != prop { @picked = none }
   @open_prop = prop
-  Window.scroll_into_view("routes")
+  Window.scroll_into_view("route-count")
 }
 
 fn close() {
