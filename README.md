@@ -61,6 +61,8 @@ The ticket for the pencil left these to us:
 - With Pencil on, Erase clears all of a hand's notes, even the strikes that a throw hides.
 - On a solved chart, Routes ignores the hidden notes, so each prop has its one true route.
 - Of a wrong strike and a wrong prop in one hand, Hint takes the strike first.
+- By keyboard, N switches Pencil, O pencils in the next prop, and P turns the strike just typed into
+  a pass.
 - A pencilled prop still shows when the throws bring the same one.
 - Finale squares can be selected only while Pencil is on.
 - Going to another act leaves Pencil as it is, and closes the open list. A reload turns Pencil off.
@@ -90,6 +92,17 @@ The ticket for the pencil left these to us:
   of a catch, are only tested.
 - **There's a hint until the chart is solved, and it never misleads.** A throw that it fills in is
   the solution's, and its reason is true. One that it calls wrong isn't the solution's (`hints.stet`).
+- **Hint never calls a right note wrong.** Once the throws are right, it names the earliest wrong note
+  that shows, and fills in nothing while there is one. When it needs routes, no other prop whose
+  routes force a throw has fewer, or as few and is listed earlier (`hints.stet`). That it tries the
+  simpler reasons first, and that right notes don't sway it, are only tested.
+- **Following the hints solves the act,** whatever is written or pencilled, since each one leaves less
+  to do (`hints.stet`). The proof takes it that asking for a hint doesn't panic or run out of memory.
+- **The routes found are exactly those that fit,** each once and in order. While the throws and the
+  notes that show are right, the prop's true route is among them (`route_finder.stet`). Counting them,
+  and cutting the list at 30, are only tested.
+- **Taking or removing a note changes no throw,** and no other note but the prop that it replaces
+  (`pencil.stet`).
 - **The line under the chart** cheers exactly when the chart is solved. It warns of a collision or a
   fall, and never warns while every throw is right (`commentary.stet`). Its words are only tested.
 
@@ -109,8 +122,16 @@ what `Act.must_throw` and `Act.must_catch` say.
 - A second search, cell by cell, finds one answer to each of 25 smaller puzzles.
 - That the page lists every clue under its prop, with the right tick, cross or count, and draws each
   prop in its own hands. The words of a hint.
-- The drawing of the chart, and the pad, keys, dragging, touch, saving and addresses. Undo and Redo
-  are compared with a model, over drawn turns of two tabs.
+- **That notes change nothing that collides, falls, is ticked, is performed or wins.** Those rules are
+  given only the throws, and page tests read back what they show.
+- The routes are compared with those that `reader.stet` finds, on drawn throws and notes.
+- The drawing of the chart, its notes and a picked route, and the pad, keys, dragging, touch, saving
+  and addresses. Undo and Redo are compared with a model, over drawn turns of two tabs.
+- That on a phone nothing covers a strike, and an open list shows above the chart. In a window under
+  640 high and up to 1050 wide, the clues and their lists are below the chart instead.
+- That a throw takes under a tenth of a second with the longest list open, which has 14,616 routes
+  (`test/pause.mjs`). It takes about 20 ms on a desktop, and no real phone has been timed.
+- That the props' colors are far enough apart. No screen reader has been tried, only the names.
 - That the keyboard can bring every cell into view, and that the chart doesn't cover the stage.
 - On stage, each prop is in the hand that the chart says, and never jumps or leaves the picture.
 - The band's notes. Nobody has listened to them yet, and no person has tried how hard the puzzles
@@ -118,8 +139,9 @@ what `Act.must_throw` and `Act.must_catch` say.
 
 ## What's checked as it runs
 
-A saved chart is ignored unless its throws could have been written on its act. That test is proved
-(`chart.belongs_to`), and that the page applies it is tested. Outside the composer, an index or a sum
+A saved chart is ignored unless its throws could have been written on its act, and so are its notes
+unless they could have been taken there. Those tests are proved (`chart.belongs_to` and
+`pencil.belong_to`), and that the page applies them is tested. Outside the composer, an index or a sum
 that isn't proved safe is checked as it runs.
 
 ## The code
@@ -130,10 +152,11 @@ It's all in `site/src`, with the longer lemmas in `site/src/proofs`.
 |-|-|
 | `act`, `chart`, `routes`, `clues`, `journeys`, `ticks` | The rules, and what becomes of each prop |
 | `options`, `deduction`, `puzzle`, `hints` | The solver and its proof |
+| `pencil`, `route_finder` | The player's notes, and the routes that fit them |
 | `props`, `venues`, `routine`, `composer`, `billing` | Making a puzzle from a seed |
 | `wording`, `commentary`, `geometry`, `layout`, `choreography`, `music` | Words, positions and notes, as plain functions |
-| `game`, `progress`, `sketch`, `prompter`, `keys`, `show`, `band` | The page's state |
-| `app`, `board`, `cells`, `arcs`, `playhead`, `pad`, `clue_list`, `programme`, `help` | The chart, and what's around it |
+| `game`, `progress`, `sketch`, `route_picker`, `prompter`, `keys`, `show`, `band` | The page's state |
+| `app`, `board`, `cells`, `arcs`, `playhead`, `pad`, `clue_list`, `route_list`, `programme`, `help` | The chart, and what's around it |
 | `stage`, `scenery`, `figures`, `prop_art` | The theatre |
 | `reader` | A second solver, for the tests alone |
 
@@ -145,4 +168,5 @@ The page uses Stet's look, icons, dialogs, tooltips, shortcuts and undo. It leav
 `extra/data_table` and its grid, because the chart isn't rows of records: its cells sit on a drawing,
 with arcs between them. It leaves out `extra/zoomable`, because a drag on the chart draws a throw, so
 a long chart scrolls instead. It leaves out `widgets/list_keys`, because the arrows move in two
-directions here.
+directions here, and stay with the chart while a list of routes is open. That list isn't in a
+`widgets/floating` panel, because it has to stay open beside its clues while the chart is worked on.
