@@ -18,6 +18,7 @@ It's written in Stet, whose pages are experimental. It has been tried only in Ch
 - **Pencil** makes the pad, the number keys and dragging take notes. A note strikes a throw out of a
   blank circle, or puts a prop in a circle or a finale square. Repeating it removes it.
 - **Routes** says how many routes fit a prop, and lists the first 30. Picking one sketches it.
+- **Swap**, beside a tossed prop's clues, picks which of the audience's six things is thrown instead.
 - **Rehearse** performs each prop's throws as far as they're written, drops and all. It leaves out a
   throw that no prop reaches yet, though that can still collide.
 - **Hint** says where to look and why. A second press fills in that throw, or erases what's wrong.
@@ -49,6 +50,11 @@ It's written in Stet, whose pages are experimental. It has been tried only in Ch
   first, and then the earliest wrong note. Otherwise it chooses as if there were no notes. When it
   needs routes, it opens the list of the prop with the fewest, among those whose routes force a blank
   circle's throw, and the first listed on a tie.
+- A swap changes no throw, and loses no note, star or step of Undo. It can be made at any time, and is
+  saved with its act alone. It isn't a step of Undo, doesn't mark the act begun, outlasts Start over,
+  and isn't in the address. The jugglers' own props can't be swapped.
+- Every part of the page agrees on what each spectator threw, and no two props of an act share a name.
+- A strike on the chart is plainly crossed out, as on the pad, and still legible.
 
 The brief left some things open, and these were our choices. Rests are printed on the chart, so
 every other hand is busy. "Crossed over" means passed to the other juggler. Clues don't count the
@@ -56,7 +62,7 @@ spectator's toss as a throw. A solved chart is locked until it's undone or start
 that's dropped gets no ticks, and a collision alone gives it no crosses, since the other throw may
 be the wrong one.
 
-The ticket for the pencil left these to us:
+The ticket for the pencil left these to us, and the owner has agreed to them:
 
 - With Pencil on, Erase clears all of a hand's notes, even the strikes that a throw hides.
 - On a solved chart, Routes ignores the hidden notes, so each prop has its one true route.
@@ -66,6 +72,14 @@ The ticket for the pencil left these to us:
 - A pencilled prop still shows when the throws bring the same one.
 - Finale squares can be selected only while Pencil is on.
 - Going to another act leaves Pencil as it is, and closes the open list. A reload turns Pencil off.
+
+The ticket for Swap left these to us:
+
+- **Picking what another spectator throws makes the two trade,** and the menu says so beforehand. Two
+  of a kind would leave it unclear which one a clue meant. Clues and notes stay with their spectator.
+- A hint, an open list of routes, its sketch and a performance all go on through a swap.
+- While a Swap menu is open, the keys belong to it, and none reaches the chart.
+- A swap alone doesn't make its act the one that a later visit resumes.
 
 ## What's proved
 
