@@ -1,6 +1,7 @@
 // The empty chart of an act, and the arithmetic of a throw.
 import json { Json }
 import ./props { Juggler, Prop }
+import ./swaps { Swaps }
 
 // A hand is one juggler's turn on one beat, which is one cell of the chart. Hands are numbered in
 // order of time: Ida's first is 0, Otto's first is 1, Ida's second is 2, and so on.
@@ -91,6 +92,23 @@ pub fn Act.has(self, prop: Prop) -> Bool {
   claim result == any hand in 0..@hands() { @entering(hand) == prop }
 
   @roles.has(:starts(prop)) or @roles.has(:receives(prop))
+}
+
+pub fn Act.with_stand_ins(self, swaps: Swaps) -> Act {
+  claim result.beats == @beats and result.highest == @highest and result.hands() == @hands()
+  claim every hand: Hand {
+    result.entering(hand) == @entering(hand).map(prop => swaps.stand_in(prop))
+      and result.must_throw(hand) == @must_throw(hand)
+      and result.must_catch(hand) == @must_catch(hand)
+  }
+
+  roles = @roles.map(role => match role {
+    :starts(prop) => Role.starts(swaps.stand_in(prop))
+    :receives(prop) => Role.receives(swaps.stand_in(prop))
+    else => role
+  })
+
+  Act { ..self, roles }
 }
 
 // Whether the act is what the page says it is: each prop has a name of its own, the throwing is

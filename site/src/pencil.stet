@@ -5,6 +5,7 @@ import ./chart { Chart, flight_from }
 import ./props { Prop }
 import ./puzzle { Puzzle }
 import ./routes { visits }
+import ./swaps { Swaps }
 
 pub type Note =
   | strike(Flight)                 // This throw isn't the one.
@@ -33,6 +34,14 @@ pub fn Note.has_a_place_in(self, act: Act) -> Bool {
     :strike(flight) => act.has_room_for(flight)
     :holds(hand, prop) => act.must_catch(hand) and act.has(prop)
   }
+}
+
+pub fn Note.with_stand_in(self, swaps: Swaps) -> Note {
+  if self is :holds(hand, prop) { :holds(hand, swaps.stand_in(prop)) } else { self }
+}
+
+pub fn Note.with_original(self, swaps: Swaps) -> Note {
+  if self is :holds(hand, prop) { :holds(hand, swaps.original(prop)) } else { self }
 }
 
 // A hand has room for each strike once, and for one prop.
@@ -146,6 +155,24 @@ pub fn Work.with_cell(self, hand: Hand, cell: Throw?) -> Work {
   var changed = self
   changed.throws[hand] = cell
   changed
+}
+
+pub fn Work.with_stand_ins(self, swaps: Swaps) -> Work {
+  claim result.throws == @throws and result.notes.size == @notes.size
+  claim every at, note in @notes {
+    match note {
+      :strike(_) => result.notes[at] == note
+      :holds(hand, prop) => result.notes[at] == :holds(hand, swaps.stand_in(prop))
+    }
+  }
+
+  Work { ..self, notes: @notes.map(note => note.with_stand_in(swaps)) }
+}
+
+pub fn Work.with_originals(self, swaps: Swaps) -> Work {
+  claim result.with_stand_ins(swaps) == self
+
+  Work { ..self, notes: @notes.map(note => note.with_original(swaps)) }
 }
 
 // A wrong note is a strike of the true throw, or a prop in a hand that it never visits.

@@ -3,6 +3,7 @@ import ./act { Act, is_well_formed }
 import ./chart { Chart }
 import ./clues { Clue }
 import ./deduction { deduce, is_deducible, is_solution }
+import ./swaps { Swaps }
 
 pub type Puzzle {
   pub readonly act: Act,
@@ -19,7 +20,7 @@ pub type Puzzle {
   }
   claim is_deducible(@act, @clues, @solution)
 
-// This is the only way to make a puzzle. It gives none unless the whole chart can be deduced.
+// This is the only way to make a new puzzle. It gives none unless the whole chart can be deduced.
 pub fn Puzzle.of(act: Act, given: [Clue]) -> Puzzle? {
   claim if result is some(made) { made.act == act and made.clues == given }
   claim every full: Chart {
@@ -35,6 +36,18 @@ pub fn Puzzle.of(act: Act, given: [Clue]) -> Puzzle? {
   }
 
   Puzzle { act, clues: given, solution }
+}
+
+// The same puzzle, with each prop's stand-in taking over its entrance and its clues.
+pub fn Puzzle.with_stand_ins(self, swaps: Swaps) -> Puzzle {
+  claim result.solution == @solution and result.act == @act.with_stand_ins(swaps)
+  claim result.clues == @clues.map(clue => Clue { ..clue, prop: swaps.stand_in(clue.prop) })
+
+  Puzzle {
+    act: @act.with_stand_ins(swaps),
+    clues: @clues.map(clue => Clue { ..clue, prop: swaps.stand_in(clue.prop) }),
+    solution: @solution,
+  }
 }
 
 pub fn Puzzle.is_solved_by(self, attempt: Chart) -> Bool {
