@@ -1,7 +1,7 @@
 // The proofs stop at the views, so this reads back what they draw of one large act. Its routes were
 // followed by hand.
 import test_tabs { BrowserTab, css, open_tab, wait }
-import ./player { cell, press_each, put, type_chart }
+import ./player { cell, drawings, press_each, put, type_chart }
 import ./props { Prop }
 import ./samples { written }
 
@@ -23,11 +23,6 @@ fn open_act() -> BrowserTab { open_tab("/?act=circus-712") }
 
 fn solve(tab: BrowserTab) {
   type_chart(tab, written("1 1p . 2p 4 4 5p . 2p 1 . . .", "5p 3 1p . 2 2 5p 2 4 3p . . ."))
-}
-
-// A prop's drawing is known by its color.
-fn drawings(tab: BrowserTab, place: Str, prop: Prop) -> Int {
-  tab.count(css("{place} .prop-shape[fill='{prop.color}']"))
 }
 
 test "each prop is drawn in its own hands, on its own arcs, by its clues and on the stage" {

@@ -12,7 +12,7 @@ article {
 /* The prop that's in the selected cell. */
 .in-hand { background: #fffdf6; box-shadow: inset 0 0 0 1.5px var(--prop) }
 
-.portrait { grid-row: 1 / 3; width: 36px; height: 36px }
+.portrait { grid-area: 1 / 1 / 3; width: 36px; height: 36px }
 h3 { margin: 0; font: 700 1rem/1.3 var(--font-heading) }
 h3 small { color: var(--faded); font: italic 0.82rem var(--font-heading) }
 ul { grid-column: 2 / -1; margin: 0; padding: 0; list-style: none }

@@ -7,12 +7,13 @@ import ./journeys { Journey }
 import ./prop_art { PropIcon }
 import ./route_list { RouteList, RoutesButton }
 import ./route_picker
+import ./swap_menu { SwapMenu }
 import ./ticks
 import ./wording
 
 pub view ClueList() {
   <div class="props">
-    for journey in game.all_journeys key journey.entrance.prop { <PropClues journey={journey}/> }
+    for journey in game.all_journeys key journey.entrance.hand { <PropClues journey={journey}/> }
   </div>
 }
 
@@ -28,6 +29,7 @@ view PropClues(journey: Journey) {
     <ul>
       for clue in @about_it key clue { <ClueLine clue={clue} journey={journey}/> }
     </ul>
+    if journey.entrance.is_tossed { <SwapMenu thrown={@prop}/> }
     <RoutesButton prop={@prop}/>
     if route_picker.open_prop == @prop { <RouteList prop={@prop}/> }
   </article>

@@ -10,12 +10,17 @@ import ./layout { Direction }
 import ./pencil { Note, Work }
 import ./progress
 import ./props { Prop }
+import ./swaps { Swaps }
 
 // This is read once, so that playing in another tab doesn't change the act in this one.
 var resumed = progress.last_played() else billing.opening
 
 pub live bill = billing.parse(router.query("act") else "") else @resumed
-pub live puzzle = composer.compose(@bill.venue, @bill.number)
+live composed = composer.compose(@bill.venue, @bill.number)
+pub live swaps = progress.swaps_of(@bill) else Swaps()
+
+// The views get the puzzle and the notes only with their stand-ins, so they can't disagree.
+pub live puzzle = @composed.with_stand_ins(@swaps)
 pub live act = @puzzle.act
 
 // What was saved may have been edited by hand.
@@ -26,13 +31,15 @@ pub live throws: Chart = if progress.chart_of(@bill) is some(saved)
   chart.blank(@act)
 }
 
-live notes: List<Note> = if pencil.belong_to(progress.notes_of(@bill), @act) {
+live notes: List<Note> = if pencil.belong_to(progress.notes_of(@bill), @composed.act) {
   progress.notes_of(@bill)
 } else {
   []
 }
 
-pub live work = Work { throws: @throws, notes: @notes }
+// What's saved and what's undone name the original props, and so outlast any swap.
+live saved_work = Work { throws: @throws, notes: @notes }
+pub live work = @saved_work.with_stand_ins(@swaps)
 
 // A solved chart hides its notes.
 pub live shown = if @is_solved { Work { throws: @throws } } else { @work }
@@ -52,7 +59,7 @@ data Trail { history: History<Work>, end: Work }
 var trails = Map<Billing, Trail>()
 
 // Once another tab has changed the chart, Undo would wipe out its work.
-live history = if @trails.get(@bill) is some(trail) and trail.end == @work {
+live history = if @trails.get(@bill) is some(trail) and trail.end == @saved_work {
   trail.history
 } else {
   History<Work>.new()
@@ -84,6 +91,10 @@ task begin_act {
 }
 
 pub fn open(other: Billing) { router.push("?act={other.id()}") }
+
+pub fn swap(thrown: Prop, wanted: Prop) {
+  progress.save_swaps(@bill, @swaps.swapped(thrown, wanted))
+}
 
 // The finale's squares take no throws, so only the pencil has a use for them.
 pub fn can_select(hand: Hand) -> Bool {
@@ -169,17 +180,17 @@ pub fn start_over() { record(Work { throws: chart.blank(@act) }) }
 fn record(changed: Work) {
   if changed == @work { return }
   var steps = copy @history
-  steps.record(@work)
-  save(changed, steps)
+  steps.record(@saved_work)
+  save(changed.with_originals(@swaps), steps)
 }
 
 pub fn undo_step() {
-  var earlier = copy @work, steps = copy @history
+  var earlier = copy @saved_work, steps = copy @history
   if steps.undo(edit earlier) { save(earlier, steps) }
 }
 
 pub fn redo_step() {
-  var later = copy @work, steps = copy @history
+  var later = copy @saved_work, steps = copy @history
   if steps.redo(edit later) { save(later, steps) }
 }
 

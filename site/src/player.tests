@@ -54,3 +54,15 @@ pub fn is_pencilled(tab: BrowserTab, hand: Int, prop: Prop) -> Bool {
 pub fn route_count(tab: BrowserTab) -> Text { tab.texts(css("#routes p")).join("") }
 
 pub fn listed_routes(tab: BrowserTab) -> List<Text> { tab.texts(css("#routes button")) }
+
+// A prop's drawing is known by its color.
+pub fn drawings(tab: BrowserTab, place: Str, prop: Prop) -> Int {
+  tab.count(css("{place} .prop-shape[fill='{prop.color}']"))
+}
+
+// Opens the prop's list if it isn't open.
+pub fn routes_of(tab: BrowserTab, prop: Str) -> List<Text> {
+  button = "Routes for the {prop}"
+  if tab.attribute(button, "aria-expanded") != "true" { tab.click(button) }
+  listed_routes(tab)
+}

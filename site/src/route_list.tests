@@ -1,16 +1,10 @@
 import test_tabs { BrowserTab, css, open_tab }
 import ./player {
-  cell, cells, is_pencilled, listed_routes, press_each, put, route_count, solve_first_act, strikes,
+  cell, cells, is_pencilled, listed_routes, press_each, put, route_count, routes_of,
+  solve_first_act, strikes,
 }
 
 with test_tabs
-
-// Opens the prop's list if it isn't open.
-fn routes_of(tab: BrowserTab, prop: Str) -> List<Text> {
-  button = "Routes for the {prop}"
-  if tab.attribute(button, "aria-expanded") != "true" { tab.click(button) }
-  listed_routes(tab)
-}
 
 const clubs_routes: List<Text> = [
   "1 1p 1 1", "1 1p 1 2", "1 1p 2", "1 2p 1", "1 2p 2", "2p 1 1", "2p 1 2", "2p 2",
@@ -172,6 +166,9 @@ test "on a phone, the chart doesn't cover a Routes button that Tab comes to" {
   tab.focus("Routes for the club")
   for prop in ["ball", "ring", "teapot", "fish", "boot"] {
     tab.press("tab")
+
+    // A tossed prop's Swap comes first.
+    if prop is "teapot" | "fish" | "boot" { tab.press("tab") }
     button = "Routes for the {prop}"
     expect tab.is_focused(button) and is_in_window(tab, button, 390, 800)
     expect not tab.bounding_box(button).overlaps(tab.bounding_box(css(".desk")))

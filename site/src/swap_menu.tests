@@ -1,0 +1,161 @@
+// Most of these play the first act, whose chart is drawn in player.tests.
+import test_tabs { BrowserTab, css, open_tab, role, wait }
+import ./player {
+  cell, cells, drawings, is_pencilled, listed_routes, press_each, put, remark, route_count,
+  routes_of, solve_first_act,
+}
+
+with test_tabs
+
+fn swap(tab: BrowserTab, thrown: Str, choice: Str) {
+  tab.click("Swap the {thrown}")
+  tab.click(choice)
+}
+
+fn title(tab: BrowserTab) -> Text { tab.texts(css("hgroup h2")).join("") }
+
+// The ticket's case 1.
+test "only a tossed prop has a Swap, and its stand-in takes its place without beginning the act" {
+  tab = open_tab("/")
+  expect tab.count(css(".swap")) == 1 and drawings(tab, "main", :teapot) == 3
+  swap(tab, "teapot", "Cake")
+  expect title(tab) == "The Uninvited Cake" and tab.address().ends_with("?act=street-1")
+  expect tab.texts(css("h3"))[2] == "Cake tossed to Otto on beat 3"
+  expect tab.texts(css("article:last-child .sentence")) == ["The cake was thrown by Ida just once."]
+  tab.click("Hint")
+  expect remark(tab)
+    == "Try each route for the cake. All that fit have the same throw from Otto on beat 3."
+  expect listed_routes(tab) == ["1p 1", "1p 1p", "1p 2"]
+  tab.click("Pencil")
+  for place in [".stage", ".board", ".prop-row", ".portrait"] {
+    expect drawings(tab, place, :cake) == 1
+  }
+
+  expect drawings(tab, "main", :teapot) == 0 and not tab.screen().lower_ascii().contains("teapot")
+  expect tab.is_disabled("Undo") and tab.is_disabled("Start over")
+  tab.click("Programme")
+  expect tab.is_visible("Street Corner act 1, new")
+}
+
+// Case 2.
+test "a note follows its spectator through swaps, Undo and Redo" {
+  tab = open_tab("/")
+  tab.click("Pencil")
+  put(tab, 6, "Pencil in the teapot")
+  swap(tab, "teapot", "Fish")
+  expect is_pencilled(tab, 6, :fish)
+  expect routes_of(tab, "fish").size == 3 and routes_of(tab, "ring").size == 8
+  expect routes_of(tab, "club") == ["1 1p 2", "2p 2"]
+  tab.click("Undo")
+  expect tab.count(css(".pencilled")) == 0 and drawings(tab, ".tossed", :fish) == 1
+  tab.click("Redo")
+  expect is_pencilled(tab, 6, :fish)
+  swap(tab, "fish", "Teapot")
+  expect is_pencilled(tab, 6, :teapot)
+
+  // Nor does a swap lose a step that's waiting to be redone.
+  tab.click("Undo")
+  swap(tab, "teapot", "Hat")
+  tab.click("Redo")
+  expect is_pencilled(tab, 6, :hat)
+}
+
+// Case 3.
+test "Hint calls a wrong note by its new name, and removes it" {
+  tab = open_tab("/")
+  tab.click("Pencil")
+  put(tab, 3, "Pencil in the teapot")
+  swap(tab, "teapot", "Boot")
+  tab.click("Hint")
+  expect remark(tab) == "The boot never visits Otto on beat 2."
+  tab.click("Erase it")
+  expect tab.count(css(".pencilled")) == 0
+}
+
+// Case 4.
+test "a solved act stays solved, and the show juggles the stand-in" {
+  tab = open_tab("/")
+  solve_first_act(tab)
+  swap(tab, "teapot", "Hat")
+  expect remark(tab).starts_with("Bravo!") and tab.count(css("li.kept")) == 3
+  expect tab.is_visible(role(:img, "Ida on beat 6 holds the hat"))
+
+  // The show that the win began goes on. Just after beat 5, only the hat is in the air.
+  wait(3520ms)
+  expect tab.count(css(".rider")) == 1 and drawings(tab, ".rider", :hat) == 1
+  wait(4s)
+  pose = tab.attribute(css(".stage [data-prop=hat]"), "transform") else ""
+  expect pose.starts_with("translate(-54.0 137.0)") and drawings(tab, ".stage", :hat) == 1
+  tab.click("Programme")
+  expect tab.is_visible("Street Corner act 1, solved")
+}
+
+// Case 5.
+test "a swap is saved with its act alone, outlasts Start over, and isn't in the address" {
+  tab = open_tab("/")
+  swap(tab, "teapot", "Cake")
+  tab.click("Pencil")
+  put(tab, 6, "Pencil in the cake")
+  tab.reload()
+  expect title(tab) == "The Uninvited Cake" and is_pencilled(tab, 6, :cake)
+  tab.click("Start over")
+  expect title(tab) == "The Uninvited Cake" and tab.count(css(".pencilled")) == 0
+  expect title(open_tab(tab.address(), browser: "a friend's")) == "The Uninvited Teapot"
+  tab.visit("/?act=circus-3")
+  expect title(tab) == "Mind the Teapot!"
+}
+
+// Case 6.
+test "each spectator's prop is swapped by itself, and the title follows the first" {
+  tab = open_tab("/?act=fair-1")
+  swap(tab, "umbrella", "Hat")
+  expect title(tab) == "Whose Boot Is This?" and routes_of(tab, "hat").size == 4
+  expect tab.texts(css("article:last-child .sentence")) == ["The hat was thrown by Otto just once."]
+  swap(tab, "boot", "Fish")
+  expect title(tab) == "Whose Fish Is This?" and routes_of(tab, "fish").size == 23
+  expect tab.texts(css("h3"))[2..]
+    == ["Fish tossed to Otto on beat 3", "Hat tossed to Ida on beat 5"]
+}
+
+test "picking another spectator's prop trades the two, and each spectator keeps their clues and notes" {
+  tab = open_tab("/?act=fair-1")
+  tab.click("Pencil")
+  put(tab, 11, "Pencil in the umbrella")
+  put(tab, 12, "Pencil in the boot")
+  tab.click("Swap the boot")
+  expect tab.texts(css("[role=menuitemradio]"))
+    == ["Hat", "Umbrella trades places", "Teapot", "Fish", "Boot", "Cake"]
+  expect tab.texts(css("[role=menuitemradio][aria-checked='true']")) == ["Boot"]
+  tab.click("Umbrella trades places")
+  expect tab.texts(css("h3"))[2..]
+    == ["Umbrella tossed to Otto on beat 3", "Boot tossed to Ida on beat 5"]
+  expect tab.texts(css("article:last-child .sentence"))
+    == ["The boot was thrown by Otto just once."]
+  expect is_pencilled(tab, 11, :boot) and is_pencilled(tab, 12, :umbrella)
+}
+
+test "a chart, a note and a star that were saved before there were swaps survive one" {
+  tab = open_tab("/")
+  chart = `[{"height":1,"is_pass":true},null,null,null,null,null,null,null,null,null,null,null]`
+  rest = `"notes":{"street-1":[{"holds":[6,"teapot"]}]},"solved":["street-1"],"last_played":""`
+  tab.store(:local, "progress", `{"charts":{"street-1":` + chart + `},` + rest + `}`)
+  tab.reload()
+  swap(tab, "teapot", "Cake")
+  tab.reload()
+  expect cells(tab) == ["1p", "", "", "", "", ""] and is_pencilled(tab, 6, :cake)
+  tab.click("Programme")
+  expect tab.is_visible("Street Corner act 1, solved")
+}
+
+test "a saved lineup that repeats a prop, or has a juggler's, is ignored, and the notes are kept" {
+  tab = open_tab("/")
+  swap(tab, "teapot", "Cake")
+  tab.click("Pencil")
+  put(tab, 6, "Pencil in the cake")
+  saved = tab.stored(:local, "progress") else ""
+  for damage in [`"cake",`, `"ring",`, ""] {
+    tab.store(:local, "progress", saved.replace(`"hat",`, damage))
+    tab.reload()
+    expect title(tab) == "The Uninvited Teapot" and is_pencilled(tab, 6, :teapot)
+  }
+}
