@@ -38,7 +38,7 @@ live notes: List<Note> = if pencil.belong_to(progress.notes_of(@bill), @composed
 }
 
 // What's saved and what's undone name the original props, and so outlast any swap.
-live saved_work = Work { throws: @throws, notes: @notes }
+pub live saved_work = Work { throws: @throws, notes: @notes }
 pub live work = @saved_work.with_stand_ins(@swaps)
 
 // A solved chart hides its notes.

@@ -211,6 +211,11 @@ pub proof fn each_hint_gets_closer(puzzle: Puzzle, work: Work) {
   }
 }
 
+// Only a wrong note names a prop. A step knows its prop by the hand where it enters.
+pub fn Hint.renamed(self, rename: fn(Note) -> Note) -> Hint {
+  if self is :wrong_note(note) { :wrong_note(rename(note)) } else { self }
+}
+
 // The cell to look at.
 pub fn Hint.hand(self) -> Hand {
   match self {

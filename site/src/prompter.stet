@@ -3,12 +3,15 @@ import ./game
 import ./hints { Hint }
 import ./route_picker
 
-pub var hint: Hint? = none
+// It's kept with the original prop, so that it follows a swap.
+var given: Hint? = none
+
+pub live hint: Hint? = @given?.renamed(note => note.with_stand_in(game.swaps))
 
 task forget_hint {
-  restart on game.bill, game.work
+  restart on game.bill, game.saved_work
 
-  @hint = none
+  @given = none
 }
 
 // The hint's key takes the focus along with the selection. Its button keeps it, for a second press.
@@ -20,7 +23,7 @@ pub fn ask(moves_focus: Bool = false) {
     return
   }
 
-  @hint = hints.hint_for(game.puzzle, game.work)
+  @given = hints.hint_for(game.puzzle, game.work)?.renamed(note => note.with_original(game.swaps))
   if @hint is some(hint) {
     if hint.prop(game.act) is some(prop) { route_picker.open(prop) }
     game.go_to(hint.hand(), moves_focus: moves_focus)

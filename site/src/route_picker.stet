@@ -5,9 +5,11 @@ import ./route_finder { Route, routes_for }
 
 const most_listed = 30
 
-pub var open_prop: Prop? = none
+// This is the original prop, so that the list stays with its spectator through a swap.
+var opened: Prop? = none
 var picked: Route? = none
 
+pub live open_prop: Prop? = @opened.map(original => game.swaps.stand_in(original))
 live entrance = game.act.entrances().first_where(entrance => entrance.prop == @open_prop)
 
 live fitting: List<Route> = if @entrance is some(entrance) {
@@ -36,12 +38,12 @@ task forget_pick {
 
 pub fn open(prop: Prop) {
   if @open_prop != prop { @picked = none }
-  @open_prop = prop
+  @opened = game.swaps.original(prop)
   Window.scroll_into_view("route-count")
 }
 
 fn close() {
-  @open_prop = none
+  @opened = none
   @picked = none
 }
 

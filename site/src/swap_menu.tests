@@ -1,5 +1,7 @@
 // Most of these play the first act, whose chart is drawn in player.tests.
+import random
 import test_tabs { BrowserTab, css, open_tab, role, wait }
+import ./props { Prop, spectators_props }
 import ./player {
   cell, cells, drawings, is_pencilled, listed_routes, press_each, put, remark, route_count,
   routes_of, solve_first_act,
@@ -157,5 +159,94 @@ test "a saved lineup that repeats a prop, or has a juggler's, is ignored, and th
     tab.store(:local, "progress", saved.replace(`"hat",`, damage))
     tab.reload()
     expect title(tab) == "The Uninvited Teapot" and is_pencilled(tab, 6, :teapot)
+  }
+}
+
+test "a hint, its list and a sketched route stay with their spectator, even in a trade" {
+  tab = open_tab("/?act=circus-3")
+  tab.click("Hint")
+  tab.click("5p")
+  for (thrown, choice, now) in [("boot", "Hat", Prop.hat), ("fish", "Hat trades places", :fish)] {
+    swap(tab, thrown, choice)
+    expect remark(tab).starts_with("Try each route for the {now.name}.")
+    expect route_count(tab) == "1 route fits the {now.name}." and listed_routes(tab) == ["5p"]
+    expect tab.attribute(css(".route"), "stroke") == "{now.color}"
+  }
+}
+
+test "a swap between the two presses of Hint renames the wrong note, which is still removed" {
+  tab = open_tab("/")
+  swap(tab, "teapot", "Cake")
+  tab.click("Pencil")
+  put(tab, 3, "Pencil in the cake")
+  tab.click("Hint")
+  swap(tab, "cake", "Boot")
+  expect remark(tab) == "The boot never visits Otto on beat 2."
+  tab.click("Erase it")
+  expect tab.count(css(".pencilled")) == 0
+}
+
+test "the remarks name the stand-in, and its toss and arcs take its color" {
+  tab = open_tab("/")
+  put(tab, 5, "Pass 1")
+  swap(tab, "teapot", "Fish")
+  expect remark(tab) == "Otto on beat 3 passes the fish to Ida on beat 4."
+  for line in [".toss", ".arc"] {
+    expect tab.attribute(css(line), "stroke") == "{Prop.fish.color}"
+  }
+
+  put(tab, 1, "Throw 2")
+  expect remark(tab)
+    == "Collision! Otto’s 2 on beat 1 and the tossed fish both need Otto on beat 3."
+}
+
+type Move = swap | pencil | undo | redo
+
+// The model knows a note only by its spectator. Village Fair act 1 has two.
+test "whichever of two tabs swaps, both agree on who threw what, and no note or step is lost" {
+  set_time_limit(120s)
+  tabs = [open_tab("/?act=fair-1"), open_tab("/?act=fair-1")]
+  tabs[0].press_in(cell(11), "n")
+  var thrown: List<Prop> = [:boot, :umbrella], notes: List<Int?> = [none], at = 0
+  var rng = random.new(1)
+  for _ in 0..120 {
+    who = rng.below(2)
+    match Move.all[rng.below(Move.all.size)] {
+      :swap => {
+        thing = rng.below(spectators_props.size)
+        wanted = spectators_props[thing]
+        swap(
+          tabs[rng.below(2)],
+          thrown[who].name,
+          css("[role=menuitemradio]:nth-child({thing + 1})"),
+        )
+        if thrown[1 - who] == wanted { thrown.reverse() } else { thrown[who] = wanted }
+      }
+      :pencil => {
+        tabs[0].click("Pencil in the {thrown[who].name}")
+        notes.truncate(at + 1)
+        notes.push(if notes[at] == who { none } else { who })
+        at += 1
+      }
+      :undo => {
+        tabs[0].press("ctrl+z")
+        at = max(0, at - 1)
+      }
+      :redo => {
+        tabs[0].press("ctrl+shift+z")
+        at = min(notes.size - 1, at + 1)
+      }
+    }
+
+    expect tabs[0].is_enabled("Undo") == (at > 0)
+      and tabs[0].is_enabled("Redo") == (at + 1 < notes.size)
+    for tab in tabs {
+      expect title(tab) == "Whose {thrown[0].title} Is This?"
+      expect tab.name_of(cell(8)) == "Ida on beat 5 throws the {thrown[1].name}: blank"
+      match notes[at] {
+        some(noted) => expect is_pencilled(tab, 11, thrown[noted])
+        none => expect tab.count(css(".pencilled")) == 0
+      }
+    }
   }
 }
