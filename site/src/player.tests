@@ -66,3 +66,11 @@ pub fn routes_of(tab: BrowserTab, prop: Str) -> List<Text> {
   if tab.attribute(button, "aria-expanded") != "true" { tab.click(button) }
   listed_routes(tab)
 }
+
+pub fn is_in_window(tab: BrowserTab, target: Str, width: Int, height: Int) -> Bool {
+  box = tab.bounding_box(target)
+  box.x >= 0.0
+    and box.y >= 0.0
+    and box.x + box.width <= F64(width) + 1.0
+    and box.y + box.height <= F64(height) + 1.0
+}

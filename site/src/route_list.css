@@ -1,4 +1,4 @@
-.opener, .routes { --covered: 0px; --tallest: min(154px, 100dvh - var(--covered) - 70px) }
+.routes { --tallest: min(154px, 100dvh - var(--covered) - 70px) }
 .opener { scroll-margin-block: 10px calc(var(--covered) + 10px) }
 .opener { grid-area: 1 / 3; align-self: start; min-height: 24px; height: 24px; margin-block: -3px; padding: 0 8px; background: #fffdf6; box-shadow: 0 0 0 1px #0002; font-size: 0.8rem }
 .opener[aria-expanded="true"] { background: var(--ink); color: var(--paper) }
@@ -34,20 +34,3 @@ p { scroll-margin-block: 16px calc(var(--covered) + var(--tallest) + 14px); marg
 
 .choices button:hover { background: #ffe28a }
 .choices button[aria-pressed="true"] { border-color: var(--ink); background: var(--ink); color: var(--paper) }
-
-/* Here the chart sticks to the bottom of the window, and covers up to this much with the pencil on. */
-@media (max-width: 1050px) and (min-height: 640px) {
-  .opener, .routes { --covered: 460px }
-}
-
-@media (max-width: 860px) and (min-height: 640px) {
-  .opener, .routes { --covered: 520px }
-}
-
-@media (max-width: 860px) and (min-height: 640px) and (max-height: 740px) {
-  .opener, .routes { --covered: 476px }
-}
-
-@media (max-width: 600px) and (min-height: 640px) {
-  .opener, .routes { --covered: 435px }
-}

@@ -1,6 +1,6 @@
 import test_tabs { BrowserTab, css, open_tab }
 import ./player {
-  cell, cells, is_pencilled, listed_routes, press_each, put, route_count, routes_of,
+  cell, cells, is_in_window, is_pencilled, listed_routes, press_each, put, route_count, routes_of,
   solve_first_act, strikes,
 }
 
@@ -127,14 +127,6 @@ test "the keyboard opens a list, and picks from it" {
   expect tab.texts(css("#routes [aria-pressed='true']")) == ["1p 1p"]
 }
 
-fn is_in_window(tab: BrowserTab, target: Str, width: Int, height: Int) -> Bool {
-  box = tab.bounding_box(target)
-  box.x >= 0.0
-    and box.y >= 0.0
-    and box.x + box.width <= F64(width) + 1.0
-    and box.y + box.height <= F64(height) + 1.0
-}
-
 test "an open list shows whole, beside or above the chart, with or without the pencil" {
   set_time_limit(120s)
   tab = open_tab("/?act=circus-3")
@@ -160,18 +152,18 @@ test "on a phone, the chart scrolls to a picked route" {
   expect is_in_window(tab, cell(12), 390, 800) and is_in_window(tab, css("#cell-23"), 390, 800)
 }
 
-test "on a phone, the chart doesn't cover a Routes button that Tab comes to" {
+test "on a phone, the chart doesn't cover a Routes or Swap button that Tab comes to" {
   tab = open_tab("/?act=circus-3")
   tab.resize(390, 800)
   tab.focus("Routes for the club")
   for prop in ["ball", "ring", "teapot", "fish", "boot"] {
-    tab.press("tab")
-
-    // A tossed prop's Swap comes first.
-    if prop is "teapot" | "fish" | "boot" { tab.press("tab") }
-    button = "Routes for the {prop}"
-    expect tab.is_focused(button) and is_in_window(tab, button, 390, 800)
-    expect not tab.bounding_box(button).overlaps(tab.bounding_box(css(".desk")))
+    var buttons: List<Text> = ["Routes for the {prop}"]
+    if prop is "teapot" | "fish" | "boot" { buttons.insert(0, "Swap the {prop}") }
+    for button in buttons {
+      tab.press("tab")
+      expect tab.is_focused(button) and is_in_window(tab, button, 390, 800)
+      expect not tab.bounding_box(button).overlaps(tab.bounding_box(css(".desk")))
+    }
   }
 }
 

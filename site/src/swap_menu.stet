@@ -5,11 +5,16 @@ import ./prop_art { PropIcon }
 import ./props { Prop, spectators_props }
 
 pub view SwapMenu(thrown: Prop) {
-  <div class="swap">
+  var is_on_button = false
+
+  // An open menu takes the letters, numbers and arrows, but would let Backspace erase a throw.
+  <div class="swap" on.keydown={if not @is_on_button { event.stop_propagation() }}>
     <menus.Menu
       class="small"
       aria-label="Swap the {thrown.name}"
       popup_label="Swap the {thrown.name} for"
+      on.focus={@is_on_button = true}
+      on.blur={@is_on_button = false}
     >
       view label() { "Swap" }
       for thing in spectators_props { <Choice thrown={thrown} thing={thing}/> }

@@ -1,10 +1,10 @@
 // Most of these play the first act, whose chart is drawn in player.tests.
 import random
-import test_tabs { BrowserTab, css, open_tab, role, wait }
+import test_tabs { BrowserTab, css, open_blank_tab, open_tab, role, wait }
 import ./props { Prop, spectators_props }
 import ./player {
-  cell, cells, drawings, is_pencilled, listed_routes, press_each, put, remark, route_count,
-  routes_of, solve_first_act,
+  cell, cells, drawings, is_in_window, is_pencilled, listed_routes, press_each, put, remark,
+  route_count, routes_of, solve_first_act,
 }
 
 with test_tabs
@@ -248,5 +248,60 @@ test "whichever of two tabs swaps, both agree on who threw what, and no note or 
         none => expect tab.count(css(".pencilled")) == 0
       }
     }
+  }
+}
+
+// Case 7.
+test "on a phone, the keyboard alone makes a swap, and writes nothing" {
+  tab = open_tab("/?act=circus-3")
+  tab.resize(390, 800)
+  tab.focus("Routes for the fish")
+  press_each(tab, "tab enter down enter")
+  expect tab.is_focused("Swap the umbrella") and tab.is_disabled("Undo")
+  expect cells(tab).join("") == "" and tab.count(css(".pencilled, .strikes")) == 0
+  tab.press("h")
+  expect route_count(tab) == "1 route fits the umbrella." and listed_routes(tab) == ["5p"]
+}
+
+test "no key reaches the chart from an open menu, where typing finds a prop and Escape leaves" {
+  set_time_limit(120s)
+  tab = open_tab("/")
+  press_each(tab, "1 2 ctrl+z")
+  before = tab.screen()
+  for key in "2 p n o f h r left right up down backspace delete ctrl+z ctrl+shift+z".words() {
+    for is_by_mouse in [false, true] {
+      if is_by_mouse {
+        tab.click("Swap the teapot")
+      } else {
+        tab.press_in("Swap the teapot", "down")
+      }
+
+      press_each(tab, "{key} escape")
+      expect tab.screen() == before and tab.is_focused("Swap the teapot")
+    }
+  }
+
+  press_each(tab, "space f i s h enter")
+  expect title(tab) == "The Uninvited Fish" and tab.is_visible("Hint")
+}
+
+test "a finger makes a swap, from a menu that fits on a phone" {
+  set_time_limit(120s)
+  tab = open_blank_tab()
+  tab.add_touch_screen()
+  tab.visit("/?act=circus-3")
+  for (width, height, thrown, wanted) in [
+    (390, 800, Prop.boot, Prop.cake),
+    (320, 640, :cake, :umbrella),
+    (800, 390, :umbrella, :hat),
+  ] {
+    tab.resize(width, height)
+    tab.tap("Swap the {thrown.name}")
+    wait(1s)
+    expect is_in_window(tab, css("[role=menu]"), width, height)
+    tab.tap(wanted.title)
+    wait(1s)
+    expect tab.texts(css("h3"))[5] == "{wanted.title} tossed to Ida on beat 7"
+    expect tab.is_disabled("Undo") and not tab.overflows_horizontally(css("html"))
   }
 }
