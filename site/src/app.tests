@@ -110,10 +110,10 @@ test "the rules are beside the smaller acts, and in the help everywhere" {
   expect tab.count(css("dialog")) == 0 and cells(tab)[0] == ""
 }
 
-test "the help explains the pencil and the routes, and lists the pencil's keys" {
+test "the help explains the pencil, the routes and Swap, and lists the pencil's keys" {
   tab = open_tab("/")
   tab.click("How to play")
-  expect tab.texts(css("dialog h3"))[2..] == ["Taking notes", "Routes and hints"]
+  expect tab.texts(css("dialog h3"))[2..] == ["Taking notes", "Routes and hints", "Swapping a prop"]
   expect tab.is_visible("Pencil on or off") and tab.is_visible("Pencil in the next prop")
 }
 

@@ -54,6 +54,13 @@ pub view Help(on.close) {
     <p>
       "Hint points out a wrong throw or a wrong note first. Otherwise it says where to look, and opens a list of routes if you need one. Press it again to have it carried out."
     </p>
+    <h3>"Swapping a prop"</h3>
+    <p>
+      "Would you rather see a cake juggled? Press Swap beside a tossed prop’s clues, and pick what that spectator throws instead. If another spectator has it, the two trade. By keyboard, Tab to Swap, press Enter, and pick with the arrows and Enter."
+    </p>
+    <p>
+      "The puzzle stays the same, and you keep your throws and notes. Your choice is saved with this act, and a friend who opens its address sees the original props. Undo and Start over leave a swap alone, so use Swap again to go back."
+    </p>
     <shortcuts.Sheet commands={keys.commands}/>
   </dialog.Dialog>
 }
