@@ -98,7 +98,8 @@ async function openTab(send, address) {
   await command("Emulation.setEmulatedMedia", { features });
   await command("Emulation.setDeviceMetricsOverride", screen);
   await command("Page.navigate", { url: address });
-  return { run, waitFor, colorAt };
+  const resize = (width, height) => command("Emulation.setDeviceMetricsOverride", { ...screen, width, height });
+  return { run, waitFor, colorAt, resize };
 }
 
 export async function withPage(query, steps) {

@@ -1,6 +1,6 @@
 #!/usr/bin/env node
-// A collision highlights both throws. The page tests see only class names, so this reads pixels.
-// It plays the first act, whose chart is drawn in site/src/player.tests.
+// A collision highlights both throws, and a strike is crossed out. The page tests see only class
+// names, so this reads pixels. It plays the first act, whose chart is drawn in site/src/player.tests.
 import assert from "node:assert/strict";
 import { withPage } from "./chromium.mjs";
 
@@ -18,6 +18,11 @@ function spotOnLine(selector) {
   const point = line.getPointAtLength(line.getTotalLength() * 0.5);
   const { x, y } = point.matrixTransform(line.getScreenCTM());
   return { x, y };
+}
+
+function spotNear(selector, right, down) {
+  const box = document.querySelector(selector).getBoundingClientRect();
+  return { x: box.x + box.width / 2 + right, y: box.y + box.height / 2 + down };
 }
 
 await withPage("?act=street-1", async tab => {
@@ -65,4 +70,19 @@ await withPage("?act=street-1", async tab => {
 
   await put(1, "Throw 1");
   assert.deepEqual(await redParts([0, 1, 5]), []);
+
+  // A lone struck 2 has a bold stroke well out on each side of it, and a written 2 has none.
+  await put(6, "Throw 2");
+  await click('[role="switch"]');
+  await put(3, "Strike out throw 2");
+  await select(0);
+  for (const width of [390, 1280]) {
+    await tab.resize(width, 800);
+    for (const [hand, isStruck] of [[3, true], [6, false]]) {
+      for (const side of [-1, 1]) {
+        const { green } = await tab.colorAt(await tab.run(spotNear, `#hand-${hand}`, 9 * side, 7.5 * side));
+        assert.ok(isStruck ? green < 130 : green > 230, `hand ${hand} at width ${width} has green ${green}`);
+      }
+    }
+  }
 });

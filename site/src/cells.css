@@ -36,10 +36,23 @@
   pointer-events: none;
 }
 
-.strikes s { position: relative; background: var(--fill); box-shadow: 0 0 0 1px var(--fill); text-decoration: none }
-.strikes s::after { content: ""; position: absolute; inset: 6px -2px auto; border-top: 1px solid #b4552dcc; rotate: -35deg }
-.strikes:not(:has(s:nth-child(5))) { font-size: 14px; line-height: 13px }
+.strikes s { position: relative; isolation: isolate; background: var(--fill); box-shadow: 0 0 0 1px var(--fill); text-decoration: none }
+.strikes:not(:has(s:nth-child(5))) { --reach: 10px; --weight: 0.9; column-gap: 5px; font-size: 14px; line-height: 13px }
+.strikes s:only-child { --reach: 15px; --weight: 1.1; font-size: 19px; line-height: 15px }
 .hand:has(+ .strikes s:nth-child(5)) { scale: 1.17 }
+
+/* The stroke runs well past the number, and behind it, to keep it legible. It slopes down, since a
+   rising one hides in the spine of a 2. */
+.strikes s::after {
+  content: "";
+  position: absolute;
+  inset: 50% calc(50% - var(--reach, 8px)) auto;
+  z-index: -1;
+  border-top: 2px solid #cf4520;
+  translate: 0 -50%;
+  rotate: 40deg;
+  scale: 1 var(--weight, 0.7);
+}
 
 /* The strikes and the two kinds of prop make room for each other. */
 .strikes ~ .carried { --away: 13px; translate: 0 calc(-1 * var(--away)) }
