@@ -175,6 +175,19 @@ pub fn Work.with_originals(self, swaps: Swaps) -> Work {
   Work { ..self, notes: @notes.map(note => note.with_original(swaps)) }
 }
 
+// Notes are taken with the stand-ins and saved with the originals. None is lost or turned down on
+// the way there or back.
+pub proof fn swaps_lose_no_note(work: Work, act: Act, swaps: Swaps) {
+  claim work.with_stand_ins(swaps).with_originals(swaps) == work
+  claim are_in_place(work.with_stand_ins(swaps).notes, act.with_stand_ins(swaps))
+    == are_in_place(work.notes, act)
+
+  prove every prop: Prop { swaps.original(swaps.stand_in(prop)) == prop }
+  prove every prop: Prop {
+    act.with_stand_ins(swaps).has(swaps.stand_in(prop)) == act.has(prop)
+  }
+}
+
 // A wrong note is a strike of the true throw, or a prop in a hand that it never visits.
 pub spec fn is_wrong(puzzle: Puzzle, note: Note) -> Bool {
   match note {

@@ -1,9 +1,13 @@
 // A puzzle is an act, and clues that leave just one way to fill in its chart.
-import ./act { Act, is_well_formed }
+import ./act { Act, Flight, Hand, is_well_formed }
 import ./chart { Chart }
 import ./clues { Clue }
-import ./deduction { deduce, is_deducible, is_solution }
-import ./swaps { Swaps }
+import ./deduction { Step, deduce, is_deducible, is_justified, is_open_route, is_solution }
+import ./options
+import ./swaps { Swaps, no_stand_in_is_shared }
+import ./props { Prop }
+
+part proofs/puzzle
 
 pub type Puzzle {
   pub readonly act: Act,
@@ -43,11 +47,19 @@ pub fn Puzzle.with_stand_ins(self, swaps: Swaps) -> Puzzle {
   claim result.solution == @solution and result.act == @act.with_stand_ins(swaps)
   claim result.clues == @clues.map(clue => Clue { ..clue, prop: swaps.stand_in(clue.prop) })
 
-  Puzzle {
-    act: @act.with_stand_ins(swaps),
-    clues: @clues.map(clue => Clue { ..clue, prop: swaps.stand_in(clue.prop) }),
-    solution: @solution,
+  new_act = @act.with_stand_ins(swaps)
+  new_clues = @clues.map(clue => Clue { ..clue, prop: swaps.stand_in(clue.prop) })
+  prove every one: Prop {
+    every other: Prop {
+      (swaps.stand_in(one) == swaps.stand_in(other)) == (one == other)
+    }
+  } by {
+    no_stand_in_is_shared(swaps, one, other)
   }
+
+  prove is_well_formed(new_act)
+  proof it_is_the_same_puzzle(self, new_act, new_clues)
+  Puzzle { act: new_act, clues: new_clues, solution: @solution }
 }
 
 pub fn Puzzle.is_solved_by(self, attempt: Chart) -> Bool {

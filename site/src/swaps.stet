@@ -38,7 +38,16 @@ pub fn Swaps.stand_in(self, original: Prop) -> Prop {
 pub fn Swaps.original(self, stand_in: Prop) -> Prop {
   claim every prop: Prop { (@stand_in(prop) == stand_in) == (prop == result) }
 
+  // Six things fill all six places, so none is there twice.
+  proof pigeonhole(spectators_props, thing => thing, @lineup)
   if @lineup.find(stand_in) is some(at) { spectators_props[at] } else { stand_in }
+}
+
+pub proof fn no_stand_in_is_shared(swaps: Swaps, one: Prop, other: Prop) {
+  claim (swaps.stand_in(one) == swaps.stand_in(other)) == (one == other)
+
+  prove swaps.original(swaps.stand_in(one)) == one
+    and swaps.original(swaps.stand_in(other)) == other
 }
 
 // Whoever throws `thrown` now throws `wanted`. If another spectator had that, the two trade.
