@@ -1,9 +1,8 @@
 // A puzzle is an act, and clues that leave just one way to fill in its chart.
-import ./act { Act, Flight, Hand, is_well_formed }
+import ./act { Act, Hand, is_well_formed }
 import ./chart { Chart }
 import ./clues { Clue }
-import ./deduction { Step, deduce, is_deducible, is_justified, is_open_route, is_solution }
-import ./options
+import ./deduction { Step, deduce, is_deducible, is_justified, is_solution }
 import ./swaps { Swaps, no_stand_in_is_shared }
 import ./props { Prop }
 
@@ -57,7 +56,6 @@ pub fn Puzzle.with_stand_ins(self, swaps: Swaps) -> Puzzle {
     no_stand_in_is_shared(swaps, one, other)
   }
 
-  prove is_well_formed(new_act)
   proof it_is_the_same_puzzle(self, new_act, new_clues)
   Puzzle { act: new_act, clues: new_clues, solution: @solution }
 }

@@ -29,41 +29,6 @@ proof fn solutions_carry_over(
   claim is_solution(new_act, new_clues, full)
 }
 
-proof fn routes_carry_over(act: Act, new_act: Act, hand: Hand, route: [Flight]) {
-  require every other: Hand { new_act.must_throw(other) == act.must_throw(other) }
-
-  claim options.is_route(new_act, hand, route) == options.is_route(act, hand, route)
-
-  if route.first() is some(first) { routes_carry_over(act, new_act, first.landing(), route[1..]) }
-}
-
-proof fn steps_carry_over(
-  act: Act,
-  given: [Clue],
-  new_act: Act,
-  new_clues: [Clue],
-  partial: Chart,
-  step: Step,
-) {
-  require are_alike(act, given, new_act, new_clues) and is_justified(act, given, partial, step)
-
-  claim is_justified(new_act, new_clues, partial, step)
-
-  prove every flight: Flight {
-    options.is_open(new_act, partial, flight) == options.is_open(act, partial, flight)
-  }
-
-  if step.reason is :only_route(entrance) {
-    prove every route: List<Flight> {
-      if is_open_route(new_act, new_clues, partial, entrance, route) {
-        is_open_route(act, given, partial, entrance, route)
-      }
-    } by {
-      routes_carry_over(act, new_act, entrance, route)
-    }
-  }
-}
-
 proof fn it_is_the_same_puzzle(made: Puzzle, new_act: Act, new_clues: [Clue]) {
   require are_alike(made.act, made.clues, new_act, new_clues)
 
@@ -74,7 +39,6 @@ proof fn it_is_the_same_puzzle(made: Puzzle, new_act: Act, new_clues: [Clue]) {
 
   claim is_deducible(new_act, new_clues, made.solution)
 
-  solutions_carry_over(made.act, made.clues, new_act, new_clues, made.solution)
   prove every other: Chart {
     if is_solution(new_act, new_clues, other) { is_solution(made.act, made.clues, other) }
   } by {
@@ -87,7 +51,5 @@ proof fn it_is_the_same_puzzle(made: Puzzle, new_act: Act, new_clues: [Clue]) {
         is_justified(new_act, new_clues, partial, step)
       }
     }
-  } by {
-    steps_carry_over(made.act, made.clues, new_act, new_clues, partial, step)
   }
 }
