@@ -117,6 +117,14 @@ The ticket for Swap left these to us:
   and cutting the list at 30, are only tested.
 - **Taking or removing a note changes no throw,** and no other note but the prop that it replaces
   (`pencil.stet`).
+- **A swap gives that spectator what was picked,** and changes no one else's prop except in a trade. No
+  two props ever get the same stand-in, and the jugglers keep their own (`swaps.stet`).
+- **A swapped puzzle is the same puzzle.** Each stand-in takes over its prop's entrance and clues, and
+  the solution stays the only one, with no guessing. So what's proved here of hints, routes and ticks
+  holds after a swap (`puzzle.stet`).
+- **A swap changes no throw, and loses no note.** Strikes stay as they are, a pencilled prop becomes its
+  stand-in, and renaming the notes to save them can be reversed exactly (`pencil.stet`). The saving
+  itself, stars and Undo are only tested.
 - **The line under the chart** cheers exactly when the chart is solved. It warns of a collision or a
   fall, and never warns while every throw is right (`commentary.stet`). Its words are only tested.
 
@@ -131,8 +139,13 @@ what `Act.must_throw` and `Act.must_catch` say.
   chart. The tests do that for the programme, for a sample of other acts, and from the page itself at
   each venue. `slow/every_act.stet` does it for all 39,996 acts, and all of them pass. It takes about
   ten minutes, so run it by hand after a change to the composer, the clues or the wording.
-- **That both throws of a collision turn red.** `test/paint.mjs` reads the pixels in Chromium. No
-  other color on the screen is checked.
+- **That both throws of a collision turn red,** and that a lone strike has a bold stroke.
+  `test/paint.mjs` reads the pixels in Chromium. No other color on the screen is checked, and that
+  strikes are legible was judged by eye.
+- **That every part of the page agrees on what each spectator threw.** `game.stet` puts the stand-ins
+  into the puzzle and the notes before any view reads them, and page tests read back each part. Swaps
+  from two tabs, mixed with notes, Undo and Redo, are compared with a model over one long run.
+- The Swap menu by mouse, touch and keyboard, and that it fits on a phone.
 - A second search, cell by cell, finds one answer to each of 25 smaller puzzles.
 - That the page lists every clue under its prop, with the right tick, cross or count, and draws each
   prop in its own hands. The words of a hint.
@@ -154,9 +167,10 @@ what `Act.must_throw` and `Act.must_catch` say.
 ## What's checked as it runs
 
 A saved chart is ignored unless its throws could have been written on its act, and so are its notes
-unless they could have been taken there. Those tests are proved (`chart.belongs_to` and
-`pencil.belong_to`), and that the page applies them is tested. Outside the composer, an index or a sum
-that isn't proved safe is checked as it runs.
+unless they could have been taken there, and its swaps unless they have each of the audience's things
+once. Those tests are proved (`chart.belongs_to`, `pencil.belong_to` and `Swaps.of`), and that the
+page applies them is tested. Outside the composer, an index or a sum that isn't proved safe is checked
+as it runs.
 
 ## The code
 
@@ -167,10 +181,11 @@ It's all in `site/src`, with the longer lemmas in `site/src/proofs`.
 | `act`, `chart`, `routes`, `clues`, `journeys`, `ticks` | The rules, and what becomes of each prop |
 | `options`, `deduction`, `puzzle`, `hints` | The solver and its proof |
 | `pencil`, `route_finder` | The player's notes, and the routes that fit them |
+| `swaps` | What the audience throws in place of an act's original props |
 | `props`, `venues`, `routine`, `composer`, `billing` | Making a puzzle from a seed |
 | `wording`, `commentary`, `geometry`, `layout`, `choreography`, `music` | Words, positions and notes, as plain functions |
 | `game`, `progress`, `sketch`, `route_picker`, `prompter`, `keys`, `show`, `band` | The page's state |
-| `app`, `board`, `cells`, `arcs`, `playhead`, `pad`, `clue_list`, `route_list`, `programme`, `help` | The chart, and what's around it |
+| `app`, `board`, `cells`, `arcs`, `playhead`, `pad`, `clue_list`, `route_list`, `swap_menu`, `programme`, `help` | The chart, and what's around it |
 | `stage`, `scenery`, `figures`, `prop_art` | The theatre |
 | `reader` | A second solver, for the tests alone |
 
@@ -178,7 +193,7 @@ A saved chart or a shared address names its puzzle by a seed. A change to the co
 puzzles, so it needs a new storage key in `progress.stet`. A test notices such a change, by
 comparing the props, rests, charts and clues of 24 acts with `pinned_acts.txt`.
 
-The page uses Stet's look, icons, dialogs, tooltips, shortcuts and undo. It leaves out
+The page uses Stet's look, icons, dialogs, menus, tooltips, shortcuts and undo. It leaves out
 `extra/data_table` and its grid, because the chart isn't rows of records: its cells sit on a drawing,
 with arcs between them. It leaves out `extra/zoomable`, because a drag on the chart draws a throw, so
 a long chart scrolls instead. It leaves out `widgets/list_keys`, because the arrows move in two
