@@ -83,54 +83,73 @@ The ticket for Swap left these to us:
 
 ## What's proved
 
-- **Every puzzle has exactly one chart** that obeys the rules and its clues. Each clue is about one
-  prop that's in the act, and no two props share a name (`puzzle.stet`).
-- **You never have to guess.** Whichever right throws are written, some blank is forced, for one of
-  the three reasons that hints give (`puzzle.stet`).
-- **The composer never runs out of clues or panics,** at any venue and for any seed, and it leaves no
-  clue that the deduction could do without (`composer.stet`). The proof leaves out running out of
-  stack or memory. It also doesn't say that the search for a lively routine ends, which is only
-  tested.
-- **A chart counts as solved exactly when** it obeys the rules and the clues (`puzzle.stet`).
+The proofs cover the rules, and not the page that uses them. What's drawn, said, performed and saved is
+only tested, and so is that the page gives each rule the right values. The proofs also take as given what
+each kind of clue counts (`Kind.includes`), and which hands throw and catch (`Act.must_throw` and
+`Act.must_catch`).
+
+**Puzzles**
+
+- **Every puzzle has exactly one chart** that obeys the rules and its clues, and only that chart counts
+  as solved. Each clue is about one prop that's in the act, and no two props share a name
+  (`puzzle.stet`).
+- **You never have to guess.** Whichever right throws are written, some blank is forced: its circle has
+  one free hand in reach, or only it can reach some hand, or all of a prop's routes share its throw
+  (`puzzle.stet`). That doesn't make it easy, since a prop can have hundreds of routes to try.
+- **Making a puzzle never runs out of clues or panics,** at any venue and for any seed, and it leaves no
+  clue that the deduction could do without (`composer.stet`). That it finishes, without running out of
+  stack or memory, is only tested.
+
+**The chart**
+
 - **In a chart that obeys the rules,** two props are never in one hand on the same beat, every throw
   carries a prop that entered the act, and whatever is thrown ends in the finale (`routes.stet`).
-- **A throw is judged to collide exactly when** its hand also gets another throw, or a prop that's
-  entering the act. So both throws of a collision are (`chart.stet`).
-- **Each prop's journey follows the written throws,** up to the first that goes wrong, and says how
-  it ends. The stage performs these journeys. A prop is placed only in a hand that its throws lead
-  to, and in every such hand while the chart can still be finished (`journeys.stet`).
+- **A throw collides exactly when** the hand that it lands in also gets another throw, or a prop that's
+  entering the act. So both throws of a collision count as colliding (`chart.stet`).
+- **Each prop follows the written throws,** up to the first that goes wrong. If a throw hits it as it
+  enters, it goes no further. A prop is placed only in a hand that its throws lead to, and in every such
+  hand while the chart can still be finished (`journeys.stet`).
 - **A ticked clue is true, and a crossed one is false,** however the blanks are filled in. A clue is
-  never crossed while its own prop's throws are right, and none is left open once its prop is safely
-  home. It's ticked only if every throw of its prop is caught, and the count beside it never takes a
-  dropped throw for a catch (`ticks.stet`). How early a cross appears, and which kinds of clue speak
-  of a catch, are only tested.
-- **There's a hint until the chart is solved, and it never misleads.** A throw that it fills in is
-  the solution's, and its reason is true. One that it calls wrong isn't the solution's (`hints.stet`).
+  never crossed while its own prop's throws are right. It's ticked only if every throw of its prop is
+  caught, and has a tick or a cross once its prop is safely in the finale. The count beside it never
+  takes a dropped throw for a catch (`ticks.stet`). How early a cross appears, and which kinds of clue
+  speak of a catch, are only tested.
+- **The line under the chart** cheers exactly when the chart is solved. It warns of a collision or a
+  fall, unless a hint has taken its place, and never warns while every throw is right
+  (`commentary.stet`).
+
+**Hints** (`hints.stet`)
+
+- **There's a hint until the chart is solved.** A throw that it suggests is the solution's, and is forced
+  for the reason that it gives. A throw that it calls wrong isn't the solution's.
 - **Hint never calls a right note wrong.** Once the throws are right, it names the earliest wrong note
-  that shows, and fills in nothing while there is one. When it needs routes, no other prop whose
-  routes force a throw has fewer, or as few and is listed earlier (`hints.stet`). That it tries the
-  simpler reasons first, and that right notes don't sway it, are only tested.
-- **Following the hints solves the act,** whatever is written or pencilled, since each one leaves less
-  to do (`hints.stet`). The proof takes it that asking for a hint doesn't panic or run out of memory.
+  that shows, and suggests no throw while there is one.
+- **Following the hints solves the act,** whatever is written or pencilled, so long as asking for one
+  doesn't panic or run out of memory.
+- **The search for a prop to try** takes the one with the fewest routes, among those whose routes force a
+  throw, and the first listed on a tie. It counts routes as if there were no notes.
+
+The rest of Hint is only tested: which circle it points at, that it tries the simpler reasons first and
+then uses that search, that right notes don't sway it, and that a second press leaves right notes alone.
+
+**Notes and routes**
+
+- **Taking or removing a note changes no throw.** Removing one leaves all the others, and taking one
+  leaves all but those that it replaces (`pencil.stet`). Where a note may go, and that the only note
+  ever replaced is another prop in the same hand, are only tested.
 - **The routes found are exactly those that fit,** each once and in order. While the throws and the
   notes that show are right, the prop's true route is among them (`route_finder.stet`). Counting them,
   and cutting the list at 30, are only tested.
-- **Taking or removing a note changes no throw,** and no other note but the prop that it replaces
-  (`pencil.stet`).
-- **A swap gives that spectator what was picked,** and changes no one else's prop except in a trade. No
-  two props ever get the same stand-in, and the jugglers keep their own (`swaps.stet`).
-- **A swapped puzzle is the same puzzle.** Each stand-in takes over its prop's entrance and clues, and
-  the solution stays the only one, with no guessing. So what's proved here of hints, routes and ticks
-  holds after a swap (`puzzle.stet`).
-- **A swap changes no throw, and loses no note.** Strikes stay as they are, a pencilled prop becomes its
-  stand-in, and renaming the notes to save them can be reversed exactly (`pencil.stet`). The saving
-  itself, stars and Undo are only tested.
-- **The line under the chart** cheers exactly when the chart is solved. It warns of a collision or a
-  fall, and never warns while every throw is right (`commentary.stet`). Its words are only tested.
 
-The proofs stop at the views and at the words. No claim says what's drawn, or that a view passes a
-rule the right values. They take each clue to mean what `Kind.includes` counts, and each hand to do
-what `Act.must_throw` and `Act.must_catch` say.
+**Swaps**
+
+- **A swap gives that spectator what was picked,** and changes no one else's prop except in a trade. No
+  two props ever get the same name, and the jugglers keep their own (`swaps.stet`).
+- **A swapped puzzle is the same puzzle.** The new prop takes over the old one's entrance and clues, and
+  the solution stays the only one, with no guessing. So what's proved above holds after a swap
+  (`puzzle.stet`).
+- **A swap changes no throw, and loses no note.** Strikes stay as they are, and a pencilled prop becomes
+  the new one (`pencil.stet`). That stars, Undo and a hint that's showing outlast a swap is only tested.
 
 ## What's only tested
 
@@ -168,8 +187,9 @@ what `Act.must_throw` and `Act.must_catch` say.
 
 A saved chart is ignored unless its throws could have been written on its act, and so are its notes
 unless they could have been taken there, and its swaps unless they have each of the audience's things
-once. Those tests are proved (`chart.belongs_to`, `pencil.belong_to` and `Swaps.of`), and that the
-page applies them is tested. Outside the composer, an index or a sum that isn't proved safe is checked
+once. The checks of throws and swaps are proved (`chart.belongs_to` and `Swaps.of`). The check of notes
+(`pencil.belong_to`) is proved to follow the pencil's own rules for where a note may go. That the page
+applies all three is tested. Outside the composer, an index or a sum that isn't proved safe is checked
 as it runs.
 
 ## The code
