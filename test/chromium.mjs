@@ -1,4 +1,5 @@
-// Opens the built site in Chromium, for what a page test can't see: the colors on the screen.
+// Opens the built site in Chromium, for what a page test can't see, such as the colors on the screen,
+// or what's under a finger that hasn't moved.
 import { spawn } from "node:child_process";
 import { mkdtempSync, readFileSync, rmSync } from "node:fs";
 import { once } from "node:events";
@@ -73,7 +74,7 @@ async function openTab(send, address) {
   // Runs a function in the page.
   async function run(code, ...values) {
     const expression = `(${code})(...${JSON.stringify(values)})`;
-    const reply = await command("Runtime.evaluate", { expression, returnByValue: true });
+    const reply = await command("Runtime.evaluate", { expression, returnByValue: true, awaitPromise: true });
     if (reply.exceptionDetails) throw new Error(reply.exceptionDetails.exception.description);
     return reply.result.value;
   }
@@ -99,7 +100,37 @@ async function openTab(send, address) {
   await command("Emulation.setDeviceMetricsOverride", screen);
   await command("Page.navigate", { url: address });
   const resize = (width, height) => command("Emulation.setDeviceMetricsOverride", { ...screen, width, height });
-  return { run, waitFor, colorAt, resize };
+
+  // Opens an act with nothing saved. With touch, the window is a phone's, and can be zoomed.
+  async function openAct({ act, width, height, touch = false }) {
+    await command("Storage.clearDataForOrigin", { origin: new URL(address).origin, storageTypes: "all" });
+    await command("Emulation.setDeviceMetricsOverride", { ...screen, width, height, mobile: touch });
+    await command("Emulation.setTouchEmulationEnabled", { enabled: touch, maxTouchPoints: 5 });
+    await command("Page.navigate", { url: new URL(`?act=${act}`, address).href });
+    await waitFor("#hand-0");
+    await command("Emulation.resetPageScaleFactor");
+    await run(() => scrollTo(0, 0));
+  }
+
+  const nextFrame = () => run(() => new Promise(resolve => requestAnimationFrame(() => setTimeout(resolve))));
+  const mouse = (type, spot) => command("Input.dispatchMouseEvent", { type, ...spot, button: "left", clickCount: 1 });
+  const fingers = (type, touchPoints) => command("Input.dispatchTouchEvent", { type, touchPoints });
+
+  async function click(spot) {
+    await mouse("mousePressed", spot);
+    await mouse("mouseReleased", spot);
+    await nextFrame();
+  }
+
+  async function tap(spot) {
+    await run(() => void (window.tapped = new Promise(resolve => addEventListener("click", () => resolve(), true))));
+    await fingers("touchStart", [spot]);
+    await fingers("touchEnd", []);
+    await run(() => window.tapped);
+    await nextFrame();
+  }
+
+  return { run, waitFor, colorAt, resize, openAct, nextFrame, click, tap };
 }
 
 export async function withPage(query, steps) {
