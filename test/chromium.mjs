@@ -108,10 +108,11 @@ async function openTab(send, address) {
     await command("Emulation.setTouchEmulationEnabled", { enabled: touch, maxTouchPoints: 5 });
     await command("Page.navigate", { url: new URL(`?act=${act}`, address).href });
     await waitFor("#hand-0");
-    await command("Emulation.resetPageScaleFactor");
+    await zoom(1);
     await run(() => scrollTo(0, 0));
   }
 
+  const zoom = pageScaleFactor => command("Emulation.setPageScaleFactor", { pageScaleFactor });
   const nextFrame = () => run(() => new Promise(resolve => requestAnimationFrame(() => setTimeout(resolve))));
   const mouse = (type, spot) => command("Input.dispatchMouseEvent", { type, ...spot, button: "left", clickCount: 1 });
   const fingers = (type, touchPoints) => command("Input.dispatchTouchEvent", { type, touchPoints });
@@ -130,7 +131,7 @@ async function openTab(send, address) {
     await nextFrame();
   }
 
-  return { run, waitFor, colorAt, resize, openAct, nextFrame, click, tap };
+  return { run, waitFor, colorAt, resize, openAct, zoom, nextFrame, click, tap };
 }
 
 export async function withPage(query, steps) {

@@ -1,0 +1,114 @@
+#!/usr/bin/env node
+// Wherever Hint is pressed, it stays under that spot until the act is solved, and shows as much of each
+// hint as that allows. The act, the work on it, the scroll, the zoom and the spot are drawn at random.
+import assert from "node:assert/strict";
+import { withPage } from "./chromium.mjs";
+import { between, oneOf } from "./draws.mjs";
+
+// The chart is beside the clues, or stuck below them, or above them. In some the page begins with no
+// scroll bar, and in some it's shorter than the window.
+const windows = [
+  [1366, 625], [1280, 800], [1100, 420], [1280, 720], [1920, 950],
+  [390, 800], [320, 640], [768, 1024], [1024, 1366], [1000, 700],
+  [375, 553], [844, 390], [1040, 630],
+];
+
+// Writes a few throws and strikes, right or wrong, and may leave Pencil on and a long list open.
+async function scribble(shares) {
+  const press = async selector => {
+    const buttons = [...document.querySelectorAll(selector)];
+    buttons[Math.floor(shares.pop() * buttons.length)]?.click();
+    await new Promise(resolve => setTimeout(resolve));
+  };
+
+  for (let turn = 0; turn < 3; turn++) {
+    if (shares.pop() < 0.5) await press('[role="switch"]');
+    await press(".hand");
+    await press(".number-row button:enabled");
+  }
+
+  if (shares.pop() < 0.7) await press(".opener");
+}
+
+// Scrolls to one of the places where the button shows, and gives a spot in it, in the window's pixels.
+function chooseSpot(scrolled, across, down) {
+  const button = document.querySelector(".commentary button");
+  const places = [];
+  for (let top = 0; top < document.documentElement.scrollHeight; top += 10) {
+    scrollTo(0, top);
+    const box = button.getBoundingClientRect();
+    if (box.top >= 0 && box.bottom <= innerHeight && places.at(-1) !== scrollY) places.push(scrollY);
+  }
+
+  scrollTo(0, places[Math.round(scrolled * (places.length - 1))]);
+  if (visualViewport.scale > 1) button.scrollIntoView({ block: "nearest", inline: "nearest" });
+  const box = button.getBoundingClientRect();
+  return {
+    x: box.x + 3 + across * (box.width - 6) - visualViewport.offsetLeft,
+    y: box.y + 3 + down * (box.height - 6) - visualViewport.offsetTop,
+  };
+}
+
+function look(spot) {
+  const box = selector => document.querySelector(selector)?.getBoundingClientRect();
+  const under = document.elementFromPoint(spot.x + visualViewport.offsetLeft, spot.y + visualViewport.offsetTop);
+  const [circle, chart] = [box(".hinted"), box("#chart")];
+
+  function listShows() {
+    const [list, desk] = [box("#routes"), box(".desk")];
+    const isClear = list.left >= desk.right || list.bottom <= desk.top || list.top >= desk.bottom;
+    return isClear && list.top >= 0 && list.bottom <= innerHeight;
+  }
+
+  // Tries the page's other scrolls, for one that shows the list and has the button where it is.
+  function listCouldShow() {
+    const [scrolled, buttonTop] = [scrollY, box(".commentary button").top];
+    let couldShow = false;
+    for (let top = 0; top < document.documentElement.scrollHeight; top += 10) {
+      scrollTo(0, top);
+      couldShow ||= box(".commentary button").top === buttonTop && listShows();
+    }
+
+    scrollTo(0, scrolled);
+    return couldShow;
+  }
+
+  const needsList = document.querySelector(".remark").textContent.startsWith("Try each route");
+  return {
+    isSolved: !!document.querySelector(".triumph-remark"),
+    pressed: under?.closest(".commentary button")?.textContent,
+    hidesCircle: !!circle && (circle.left < box(".names").right || circle.right > chart.right),
+    hidesList: needsList && !listShows() && listCouldShow(),
+  };
+}
+
+await withPage("", async tab => {
+  for (const [width, height] of windows) {
+    for (const touch of [false, true]) {
+      const act = `${oneOf(["street", "fair", "hall", "circus"])}-${oneOf([1, 2, 3, 4, 5])}`;
+      const zoom = touch ? oneOf([1, 1, 2]) : 1;
+      const place = [oneOf([0, 1, between(0, 1)]), oneOf([0, 0.5, 1]), oneOf([0, 0.5, 1])];
+      const name = `${act} at ${width} by ${height}, ${JSON.stringify({ touch, zoom, place })}`;
+      await tab.openAct({ act, width, height, touch });
+      await tab.run(scribble, Array.from({ length: 11 }, () => between(0, 1)));
+      await tab.zoom(zoom);
+      const spot = await tab.run(chooseSpot, ...place);
+      await tab.nextFrame();
+
+      const press = touch ? tab.tap : tab.click;
+      for (let presses = 0; ; presses++) {
+        const seen = await tab.run(look, spot);
+        if (seen.isSolved) break;
+        assert.ok(seen.pressed, `${name}: the button left the spot after ${presses} presses`);
+        assert.ok(!seen.hidesCircle, `${name}: press ${presses} left its circle out of sight`);
+        assert.ok(!seen.hidesList, `${name}: press ${presses} had room to show its list`);
+        assert.ok(presses < 50, `${name}: the hints go on for ever`);
+        await press(spot);
+      }
+
+      // The button has gone, and a press too many mustn't spoil the chart.
+      await press(spot);
+      assert.ok((await tab.run(look, spot)).isSolved, `${name}: one more press undid the win`);
+    }
+  }
+});
