@@ -50,6 +50,9 @@ It's written in Stet, whose pages are experimental. It has been tried only in Ch
   first, and then the earliest wrong note. Otherwise it chooses as if there were no notes. When it
   needs routes, it opens the list of the prop with the fewest, among those whose routes force a blank
   circle's throw, and the first listed on a tie.
+- Pressing Hint again and again, without moving, solves the act and loses no right throw or note. A
+  click or tap leaves the button where it is, until the act is solved. The hinted circle and the open
+  list are brought into view only as far as that allows. By keyboard, a hint may move the button.
 - A swap changes no throw, and loses no note, star or step of Undo. It can be made at any time, and is
   saved with its act alone. It isn't a step of Undo, doesn't mark the act begun, outlasts Start over,
   and isn't in the address. The jugglers' own props can't be swapped.
@@ -161,6 +164,8 @@ then uses that search, that right notes don't sway it, and that a second press l
 - **That both throws of a collision turn red,** and that a lone strike has a bold stroke.
   `test/paint.mjs` reads the pixels in Chromium. No other color on the screen is checked, and that
   strikes are legible was judged by eye.
+- **That Hint stays under the pointer,** and shows as much of a hint as it can. `test/hint_anywhere.mjs`
+  plays drawn acts to the end in 13 windows, by mouse and by finger, at drawn spots, scrolls and zooms.
 - **That every part of the page agrees on what each spectator threw.** `game.stet` puts the stand-ins
   into the puzzle and the notes before any view reads them, and page tests read back each part. Swaps
   from two tabs, mixed with notes, Undo and Redo, are compared with a model over one long run.
@@ -204,7 +209,7 @@ It's all in `site/src`, with the longer lemmas in `site/src/proofs`.
 | `swaps` | What the audience throws in place of an act's original props |
 | `props`, `venues`, `routine`, `composer`, `billing` | Making a puzzle from a seed |
 | `wording`, `commentary`, `geometry`, `layout`, `choreography`, `music` | Words, positions and notes, as plain functions |
-| `game`, `progress`, `sketch`, `route_picker`, `prompter`, `keys`, `show`, `band` | The page's state |
+| `game`, `progress`, `sketch`, `route_picker`, `prompter`, `steady`, `keys`, `show`, `band` | The page's state |
 | `app`, `board`, `cells`, `arcs`, `playhead`, `pad`, `clue_list`, `route_list`, `swap_menu`, `programme`, `help` | The chart, and what's around it |
 | `stage`, `scenery`, `figures`, `prop_art` | The theatre |
 | `reader` | A second solver, for the tests alone |

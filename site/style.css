@@ -15,6 +15,9 @@
   --alarm: #dc1f2e;
   --font-heading: "Iowan Old Style", "Palatino Linotype", Palatino, Georgia, serif;
   color-scheme: light;
+
+  /* A scroll bar that came with a list of routes would move the Hint button sideways. */
+  overflow-y: scroll;
 }
 
 body {

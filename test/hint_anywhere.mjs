@@ -82,33 +82,46 @@ function look(spot) {
   };
 }
 
-await withPage("", async tab => {
-  for (const [width, height] of windows) {
-    for (const touch of [false, true]) {
-      const act = `${oneOf(["street", "fair", "hall", "circus"])}-${oneOf([1, 2, 3, 4, 5])}`;
-      const zoom = touch ? oneOf([1, 1, 2]) : 1;
-      const place = [oneOf([0, 1, between(0, 1)]), oneOf([0, 0.5, 1]), oneOf([0, 0.5, 1])];
-      const name = `${act} at ${width} by ${height}, ${JSON.stringify({ touch, zoom, place })}`;
-      await tab.openAct({ act, width, height, touch });
-      await tab.run(scribble, Array.from({ length: 11 }, () => between(0, 1)));
-      await tab.zoom(zoom);
-      const spot = await tab.run(chooseSpot, ...place);
-      await tab.nextFrame();
+function drawCase([width, height], touch) {
+  return {
+    act: `${oneOf(["street", "fair", "hall", "circus"])}-${oneOf([1, 2, 3, 4, 5])}`,
+    width,
+    height,
+    touch,
+    zoom: touch ? oneOf([1, 1, 2]) : 1,
+    place: [oneOf([0, 1, between(0, 1)]), oneOf([0, 0.5, 1]), oneOf([0, 0.5, 1])],
+    work: Array.from({ length: 11 }, () => between(0, 1)),
+  };
+}
 
-      const press = touch ? tab.tap : tab.click;
-      for (let presses = 0; ; presses++) {
-        const seen = await tab.run(look, spot);
-        if (seen.isSolved) break;
-        assert.ok(seen.pressed, `${name}: the button left the spot after ${presses} presses`);
-        assert.ok(!seen.hidesCircle, `${name}: press ${presses} left its circle out of sight`);
-        assert.ok(!seen.hidesList, `${name}: press ${presses} had room to show its list`);
-        assert.ok(presses < 50, `${name}: the hints go on for ever`);
-        await press(spot);
-      }
+async function play(tab, drawn) {
+  const name = JSON.stringify({ ...drawn, work: undefined });
+  await tab.openAct(drawn);
+  await tab.run(scribble, drawn.work);
+  await tab.zoom(drawn.zoom);
+  const spot = await tab.run(chooseSpot, ...drawn.place);
+  await tab.nextFrame();
 
-      // The button has gone, and a press too many mustn't spoil the chart.
-      await press(spot);
-      assert.ok((await tab.run(look, spot)).isSolved, `${name}: one more press undid the win`);
-    }
+  const press = drawn.touch ? tab.tap : tab.click;
+  for (let presses = 0; ; presses++) {
+    const seen = await tab.run(look, spot);
+    if (seen.isSolved) break;
+    assert.ok(seen.pressed, `${name}: the button left the spot after ${presses} presses`);
+    assert.ok(!seen.hidesCircle, `${name}: press ${presses} left its circle out of sight`);
+    assert.ok(!seen.hidesList, `${name}: press ${presses} had room to show its list`);
+    assert.ok(presses < 50, `${name}: the hints go on for ever`);
+    await press(spot);
   }
+
+  // The button has gone, and a press too many mustn't spoil the chart.
+  await press(spot);
+  assert.ok((await tab.run(look, spot)).isSolved, `${name}: one more press undid the win`);
+}
+
+// Most of the time goes in waiting for frames, so three browsers share the cases.
+const cases = windows.flatMap(size => [drawCase(size, false), drawCase(size, true)]);
+const playSome = () => withPage("", async tab => {
+  while (cases.length > 0) await play(tab, cases.shift());
 });
+
+for (const { reason } of await Promise.allSettled([playSome(), playSome(), playSome()])) assert.ifError(reason);

@@ -46,3 +46,38 @@ await withPage("", async tab => {
     assert.ok(await tab.run(isSolved));
   }
 });
+
+await withPage("", async tab => {
+  // At the end of a page that's this short, each list that opens or shrinks pushes the chart about.
+  await tab.openAct({ act: "hall-1", width: 1100, height: 420 });
+  await tab.run(() => scrollTo(0, document.documentElement.scrollHeight));
+  const spot = await tab.run(middleOfButton);
+  for (let press = 1; press < 26; press++) {
+    await tab.click(spot);
+    const { y } = await tab.run(middleOfButton);
+    assert.ok(Math.abs(y - spot.y) < 1, `click ${press} moved the button by ${y - spot.y}`);
+  }
+});
+
+await withPage("", async tab => {
+  // This page has no scroll bar of its own until a list opens.
+  await tab.openAct({ act: "fair-1", width: 1280, height: 800 });
+  const spot = await tab.run(middleOfButton);
+  while (!(await tab.run(isSolved))) {
+    assert.deepEqual(await tab.run(middleOfButton), spot);
+    await tab.click(spot);
+  }
+});
+
+await withPage("", async tab => {
+  // The chart is at its tallest with Pencil on, and a hint of four lines.
+  await tab.openAct({ act: "circus-2", width: 320, height: 640 });
+  await tab.run(() => document.querySelector('[role="switch"]').click());
+  await tab.nextFrame();
+  const spot = await tab.run(middleOfButton);
+  while (!(await tab.run(isSolved))) {
+    await tab.click(spot);
+    const remark = await tab.run(() => document.querySelector(".remark").textContent);
+    if (remark.startsWith("Try each route")) assert.notDeepEqual(await tab.run(listAboveChart), [], remark);
+  }
+});

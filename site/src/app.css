@@ -27,9 +27,12 @@ h2 { margin: 0; color: var(--velvet); font-size: 1.45rem; font-style: italic }
   main { grid-template: "stage" "desk" "playbill" / minmax(0, 1fr) }
 }
 
-/* With no room beside it, the chart stays at the bottom while the clues scroll by above it. */
+/* With no room beside it, the chart stays at the bottom while the clues scroll by above it. It's there
+   even at the end of the page, or if the clues are short, so that a list that opens never moves it. */
 @media (max-width: 1050px) and (min-height: 640px) {
-  main { display: flex; flex-direction: column }
+  .theatre { display: flex; flex-direction: column; min-height: 100dvh; padding-bottom: 0 }
+  main { flex: 1; display: flex; flex-direction: column }
+  .playbill { flex: 1 }
   .desk { position: sticky; bottom: 0; order: 1; width: 100%; box-shadow: 0 -4px 14px #0005 }
 
   /* This lets the last prop's routes scroll far enough to grow, and to clear the pencil's row. */

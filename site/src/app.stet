@@ -20,7 +20,7 @@ view Page() {
     <Marquee/>
     <main>
       <Stage/>
-      <section class="paper desk" aria-label="Chart">
+      <section class="paper desk" id="desk" aria-label="Chart">
         <Board key={game.bill}/><Commentary/><Pad/>
       </section>
       <section class="paper playbill" aria-label="Clues">

@@ -25,12 +25,17 @@ pub view Commentary() {
 
   <div class="commentary {@remark.tone.name}-remark">
     <p class="remark" role="status">{@remark.text}</p>
-    if not game.is_solved { <HintButton/> }
+    if not game.is_solved { <div class="hint-slot"><HintButton/></div> }
   </div>
 }
 
+// Enter and Space make a click with a count of 0.
 view HintButton() {
-  <button class="small" on.click={prompter.ask()}>
+  <button
+    id="hint"
+    class="small"
+    on.click={if event.click_count == 0 { prompter.ask() } else { prompter.ask_in_place("hint") }}
+  >
     <Icon name={icons.lightbulb}/>
     match prompter.hint {
       none => "Hint"

@@ -1,6 +1,7 @@
 import test_tabs { css, open_tab }
 import ./player {
-  cell, cells, is_pencilled, listed_routes, press_each, put, remark, route_count, strikes,
+  cell, cells, is_in_window, is_pencilled, listed_routes, press_each, put, remark, route_count,
+  strikes,
 }
 
 with test_tabs
@@ -122,4 +123,14 @@ test "on a phone, the list that a hint opens shows above the chart, with its cel
   (list, hinted) = (tab.bounding_box(css("#routes")), tab.bounding_box(css(".hinted")))
   expect list.y >= 0.0 and list.y + list.height <= tab.bounding_box(css(".desk")).y
   expect hinted.x >= 48.0 and hinted.x + hinted.width <= 384.0
+}
+
+test "by keyboard, a hint brings its list into view even if that moves the button" {
+  for key in ["h", "enter"] {
+    tab = open_tab("/?act=circus-3", browser: key)
+    tab.resize(1366, 625)
+    tab.press_in("Hint", key)
+    expect is_in_window(tab, css("#routes"), 1366, 625)
+    tab.close()
+  }
 }

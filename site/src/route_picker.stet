@@ -39,8 +39,9 @@ task forget_pick {
 pub fn open(prop: Prop) {
   if @open_prop != prop { @picked = none }
   @opened = game.swaps.original(prop)
-  Window.scroll_into_view("route-count")
 }
+
+pub fn show_list() { Window.scroll_into_view("route-count") }
 
 fn close() {
   @opened = none
@@ -48,7 +49,9 @@ fn close() {
 }
 
 pub fn toggle(prop: Prop) {
-  if @open_prop == prop { close() } else { open(prop) }
+  if @open_prop == prop { return close() }
+  open(prop)
+  show_list()
 }
 
 // Picking it again rubs it out. A long chart scrolls to show as much of it as it can.
