@@ -1,5 +1,5 @@
 import test_tabs { BrowserTab, css, open_blank_tab, open_tab }
-import ./player { cell, cells, strikes }
+import ./player { cell, cells, put, strikes }
 
 with test_tabs
 
@@ -137,4 +137,56 @@ fn expect_sketch_to_end(sketching: Sketching, interruption: Interruption) {
   if interruption == :winning { tab.press("ctrl+z") } else { tab.forward() }
   expect tab.count(css(".sketch, .thread")) == 0
   tab.close()
+}
+
+fn open_on_phone() -> BrowserTab {
+  tab = open_blank_tab()
+  tab.add_touch_screen()
+  tab.resize(390, 800)
+  tab.visit("/?act=circus-3")
+  tab
+}
+
+// Touches this far to the right of a circle's center, which may be outside it, and slips further.
+fn slip(tab: BrowserTab, hand: Int, right: F64, further: F64) {
+  (board, circle) = (tab.bounding_box(css(".board")), tab.bounding_box(cell(hand)))
+  (x, y) = (circle.x - board.x + 21.0 + right, circle.y - board.y + 21.0)
+  tab.finger_down(css(".board"), x, y)
+  tab.finger_move(css(".board"), x + further, y)
+  tab.finger_up()
+}
+
+fn swipe(tab: BrowserTab, from: Int, to: Int) {
+  tab.finger_down(cell(from), 21.0, 21.0)
+  tab.finger_move(cell(to), 21.0, 21.0)
+  tab.finger_up()
+}
+
+test "a tap that slips into the next beat picks its circle, and leaves its throw" {
+  tab = open_on_phone()
+  put(tab, 0, "Pass 5")
+  put(tab, 2, "Pass 4")
+  slip(tab, 0, 20.0, 6.0)
+  expect tab.attribute(cell(0), "aria-current") == "true" and cells(tab)[..3] == ["5p", "", "4p"]
+  slip(tab, 2, 28.0, 1.0)
+  expect cells(tab)[..3] == ["5p", "", "4p"]
+  tab.click("Undo")
+  expect cells(tab)[..3] == ["5p", "", ""]
+}
+
+test "with Pencil on, a tap that slips strikes nothing, and a drag of one beat does" {
+  tab = open_on_phone()
+  tab.click("Pencil")
+  slip(tab, 1, 20.0, 6.0)
+  expect strikes(tab, 1) == [] and tab.is_disabled("Undo")
+  swipe(tab, 1, 3)
+  expect strikes(tab, 1) == ["1"]
+}
+
+test "on a phone, a drag of one beat writes a 1 or a 1p" {
+  tab = open_on_phone()
+  swipe(tab, 0, 2)
+  expect cells(tab)[0] == "1"
+  swipe(tab, 0, 3)
+  expect cells(tab)[0] == "1p"
 }
