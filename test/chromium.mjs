@@ -131,7 +131,7 @@ async function openTab(send, address) {
     await nextFrame();
   }
 
-  return { run, waitFor, colorAt, resize, openAct, zoom, nextFrame, click, tap };
+  return { run, waitFor, colorAt, resize, openAct, zoom, nextFrame, mouse, fingers, click, tap };
 }
 
 export async function withPage(query, steps) {

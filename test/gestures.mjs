@@ -1,0 +1,87 @@
+#!/usr/bin/env node
+// A press on the chart changes a throw or a note only if it's a drag, of 16 pixels or more. This draws
+// presses, by mouse and by finger, and compares what each did with what it should have.
+import assert from "node:assert/strict";
+import { withPage } from "./chromium.mjs";
+import { between, oneOf } from "./draws.mjs";
+
+// Clears the chart, scrolls it, and gives one of the circles that show whole.
+async function chooseCircle(isPencilOn, scrolled, which) {
+  const [chart, pencil] = [document.querySelector("#chart"), document.querySelector('[role="switch"]')];
+  document.querySelector('[aria-label="Start over"]').click();
+  if (pencil.checked !== isPencilOn) pencil.click();
+  chart.scrollLeft = scrolled * (chart.scrollWidth - chart.clientWidth);
+  await new Promise(requestAnimationFrame);
+
+  const frame = chart.getBoundingClientRect();
+  const circles = [...document.querySelectorAll(".hand")]
+    .map(circle => [Number(circle.parentElement.dataset.hand), circle.getBoundingClientRect()])
+    .filter(([, box]) => box.left > frame.left + 48 && box.right < frame.right && box.bottom < innerHeight);
+  const [hand, box] = circles[Math.floor(which * circles.length)];
+  return { hand, x: box.x + box.width / 2, y: box.y + box.height / 2 };
+}
+
+// The throw from a hand to the cell that's nearest a spot, if there's such a throw.
+function throwToward(from, spot) {
+  const board = document.querySelector(".board").getBoundingClientRect();
+  if (spot.x < board.left || spot.x >= board.right || spot.y < board.top || spot.y >= board.bottom) return null;
+
+  const distances = [...document.querySelectorAll(".cell")]
+    .map(cell => cell.getBoundingClientRect())
+    .map(box => Math.hypot(box.x + box.width / 2 - spot.x, box.y + box.height / 2 - spot.y));
+  const to = distances.indexOf(Math.min(...distances));
+  const height = Math.floor(to / 2) - Math.floor(from / 2);
+  return height >= 1 && height <= 5 ? `${height}${to % 2 === from % 2 ? "" : "p"}` : null;
+}
+
+function marks() {
+  return [...document.querySelectorAll(".hand, .strikes s")]
+    .filter(mark => mark.textContent)
+    .map(mark => `${mark.closest(".cell").dataset.hand}: ${mark.matches("s") ? "not " : ""}${mark.textContent}`);
+}
+
+const picked = () => Number(document.querySelector('.cell:has([aria-current="true"])').dataset.hand);
+
+// Most go to the right, where the throws are.
+function spotNear({ x, y }, distance) {
+  const angle = oneOf([0, between(-0.7, 0.7), between(-Math.PI, Math.PI)]);
+  return { x: Math.round(x + distance * Math.cos(angle)), y: Math.round(y + distance * Math.sin(angle)) };
+}
+
+const byMouse = tab => ({
+  down: spot => tab.mouse("mousePressed", spot),
+  move: spot => tab.mouse("mouseMoved", spot),
+  up: spot => tab.mouse("mouseReleased", spot),
+});
+
+const byFinger = tab => ({
+  down: spot => tab.fingers("touchStart", [spot]),
+  move: spot => tab.fingers("touchMove", [spot]),
+  up: () => tab.fingers("touchEnd", []),
+});
+
+async function tryPress(tab, pointer) {
+  const isPencilOn = oneOf([false, true]);
+  const circle = await tab.run(chooseCircle, isPencilOn, between(0, 1), between(0, 1));
+  const start = spotNear(circle, oneOf([19, 19, between(0, 19)]));
+  const end = spotNear(start, oneOf([6, 15, 16, 17, between(0, 60)]));
+  await pointer.down(start);
+  if (oneOf([false, true])) await pointer.move(spotNear(start, 50));
+  await pointer.move(end);
+  await tab.nextFrame();
+  const isDrag = Math.hypot(end.x - start.x, end.y - start.y) >= 16;
+  const meant = isDrag ? await tab.run(throwToward, circle.hand, end) : null;
+  await pointer.up(end);
+  await tab.nextFrame();
+
+  const name = JSON.stringify({ circle, start, end });
+  assert.deepEqual(await tab.run(marks), meant ? [`${circle.hand}: ${isPencilOn ? "not " : ""}${meant}`] : [], name);
+  assert.equal(await tab.run(picked), circle.hand, name);
+}
+
+for (const [width, height, touch] of [[390, 800, true], [1060, 800, false]]) {
+  await withPage("", async tab => {
+    await tab.openAct({ act: "circus-3", width, height, touch });
+    for (let turn = 0; turn < 60; turn++) await tryPress(tab, touch ? byFinger(tab) : byMouse(tab));
+  });
+}
