@@ -15,6 +15,9 @@ It's written in Stet, whose pages are experimental. It has been tried only in Ch
 
 - Pick a circle and then a number, or drag from it to where the throw lands. `3` stays with the
   thrower, and `3p` is a pass. The keyboard works too, and How to play lists the keys.
+- A press that's let go less than 16 pixels from where it began is a **tap**, by finger or mouse. It
+  picks the circle, and writes or strikes nothing. A one-finger swipe that starts on a circle is a drag,
+  since the two can't be told apart, so start a scroll on bare chart.
 - **Pencil** makes the pad, the number keys and dragging take notes. A note strikes a throw out of a
   blank circle, or puts a prop in a circle or a finale square. Repeating it removes it.
 - **Routes** says how many routes fit a prop, and lists the first 30. Picking one sketches it.

@@ -42,10 +42,10 @@ function marks() {
 
 const picked = () => Number(document.querySelector('.cell:has([aria-current="true"])').dataset.hand);
 
-// Most go to the right, where the throws are.
+// Most go to the right, where the throws are. The quarter pixel keeps them off the line between beats.
 function spotNear({ x, y }, distance) {
   const angle = oneOf([0, between(-0.7, 0.7), between(-Math.PI, Math.PI)]);
-  return { x: Math.round(x + distance * Math.cos(angle)), y: Math.round(y + distance * Math.sin(angle)) };
+  return { x: Math.round(x + distance * Math.cos(angle)) + 0.25, y: Math.round(y + distance * Math.sin(angle)) };
 }
 
 const byMouse = tab => ({

@@ -5,13 +5,17 @@ import ./game
 import ./geometry { Point }
 import ./layout
 
-pub data Drag { from: Size, pointer: Int, at: Point }
+// A press that's let go nearer than this to where it began is a tap, and only picks its circle.
+const shortest_drag_in_pixels = 16.0
+
+// `start` is in the window's pixels, and `at` is a place on the chart.
+pub data Drag { from: Size, pointer: Int, start: Point, at: Point, is_aiming: Bool = false }
 
 pub var drag: Drag? = none
 var hovered: Throw? = none
 
 live aim: Flight? = if @drag is some(drag) {
-  layout.flight_toward(game.act, drag.from, drag.at)
+  if drag.is_aiming { layout.flight_toward(game.act, drag.from, drag.at) } else { none }
 } else {
   @hovered.map(throw => Flight { from: game.selected, throw })
 }
@@ -31,20 +35,31 @@ pub fn hover(throw: Throw?) { @hovered = throw }
 pub fn pick_up(from: Size, event: PointerEvent) {
   if event.button != 0 or game.is_solved { return }
   game.select(from)
-  @drag = Drag { from, pointer: event.id, at: layout.center(game.act, from) }
+  @drag = Drag {
+    from,
+    pointer: event.id,
+    start: in_window(event),
+    at: layout.center(game.act, from),
+  }
 }
 
 // The events from here on are the whole board's.
 pub fn move(event: PointerEvent) {
   if edit @drag is some(drag) and drag.pointer == event.id {
     drag.at = Point { x: event.x / event.width * 100.0, y: event.y / event.height * 100.0 }
+    drag.is_aiming = drag.start.distance_to(in_window(event)) >= shortest_drag_in_pixels
   }
 }
 
 pub fn let_go(event: PointerEvent) {
   if @drag?.pointer != event.id { return }
+
+  // A browser needn't report the last few pixels as a move.
+  move(event)
   if @flight is some(flight) { game.enter(flight) }
   cancel()
 }
 
 pub fn cancel() { @drag = none }
+
+fn in_window(event: PointerEvent) -> Point { Point { x: event.client_x, y: event.client_y } }
