@@ -190,3 +190,19 @@ test "on a phone, a drag of one beat writes a 1 or a 1p" {
   swipe(tab, 0, 3)
   expect cells(tab)[0] == "1p"
 }
+
+test "a drag that's let go over the clues is abandoned, though the chart goes on under them" {
+  tab = open_tab("/?act=circus-3")
+  tab.resize(1060, 800)
+  put(tab, 16, "Throw 1")
+  (chart, circle) = (tab.bounding_box(css("#chart")), tab.bounding_box(cell(16)))
+  tab.point_at(cell(16), 21.0, 21.0)
+  tab.pointer_down()
+  tab.point_at(cell(16), chart.x + chart.width + 25.0 - circle.x, 21.0)
+  expect tab.count(css(".sketch")) == 0
+  tab.pointer_up()
+  expect tab.texts(cell(16)) == ["1"]
+  start_drag(tab, 16, 20)
+  tab.pointer_up()
+  expect tab.texts(cell(16)) == ["2"]
+}
