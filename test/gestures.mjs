@@ -1,6 +1,7 @@
 #!/usr/bin/env node
-// A press on the chart changes a throw or a note only if it's a drag, of 16 pixels or more. This draws
-// presses, by mouse and by finger, and compares what each did with what it should have.
+// A press on the chart changes a throw or a note only if it's a drag, of 16 pixels or more, that's let go
+// on the part of the chart that shows. This draws presses, by mouse and by finger, and compares what
+// each did with what it should have.
 import assert from "node:assert/strict";
 import { withPage } from "./chromium.mjs";
 import { between, oneOf } from "./draws.mjs";
@@ -18,13 +19,15 @@ async function chooseCircle(isPencilOn, scrolled, which) {
     .map(circle => [Number(circle.parentElement.dataset.hand), circle.getBoundingClientRect()])
     .filter(([, box]) => box.left > frame.left + 48 && box.right < frame.right && box.bottom < innerHeight);
   const [hand, box] = circles[Math.floor(which * circles.length)];
-  return { hand, x: box.x + box.width / 2, y: box.y + box.height / 2 };
+  return { hand, x: box.x + box.width / 2, y: box.y + box.height / 2, chartLeft: frame.left, chartRight: frame.right };
 }
 
-// The throw from a hand to the cell that's nearest a spot, if there's such a throw.
+// The throw from a hand to the cell that's nearest a spot, if the chart shows there and has such a throw.
 function throwToward(from, spot) {
-  const board = document.querySelector(".board").getBoundingClientRect();
-  if (spot.x < board.left || spot.x >= board.right || spot.y < board.top || spot.y >= board.bottom) return null;
+  const holds = box => box.left <= spot.x && spot.x < box.right && box.top <= spot.y && spot.y < box.bottom;
+  const isIn = selector => holds(document.querySelector(selector).getBoundingClientRect());
+  const isInWindow = holds(new DOMRect(0, 0, innerWidth, innerHeight));
+  if (!isInWindow || !isIn("#chart") || !isIn(".board") || isIn(".name-ida") || isIn(".name-otto")) return null;
 
   const distances = [...document.querySelectorAll(".cell")]
     .map(cell => cell.getBoundingClientRect())
@@ -64,9 +67,17 @@ async function tryPress(tab, pointer) {
   const isPencilOn = oneOf([false, true]);
   const circle = await tab.run(chooseCircle, isPencilOn, between(0, 1), between(0, 1));
   const start = spotNear(circle, oneOf([19, 19, between(0, 19)]));
-  const end = spotNear(start, oneOf([6, 15, 16, 17, between(0, 60)]));
+  const end = oneOf([
+    spotNear(start, oneOf([6, 15, 16, 17])),
+    spotNear(start, between(0, 120)),
+    spotNear({ x: oneOf([circle.chartLeft + 25, circle.chartRight, circle.chartRight]), y: start.y }, between(0, 30)),
+  ]);
+
   await pointer.down(start);
   if (oneOf([false, true])) await pointer.move(spotNear(start, 50));
+
+  // The chart can be scrolled in mid-drag, which brings later beats under the jugglers' names.
+  if (end.x < circle.chartLeft + 60) await tab.run(by => document.querySelector("#chart").scrollBy(by, 0), Math.round(start.x));
   await pointer.move(end);
   await tab.nextFrame();
   const isDrag = Math.hypot(end.x - start.x, end.y - start.y) >= 16;
@@ -79,7 +90,8 @@ async function tryPress(tab, pointer) {
   assert.equal(await tab.run(picked), circle.hand, name);
 }
 
-for (const [width, height, touch] of [[390, 800, true], [1060, 800, false]]) {
+// The last of these windows cuts the chart off, in the middle of Otto's row.
+for (const [width, height, touch] of [[390, 800, true], [1060, 800, false], [1100, 440, false]]) {
   await withPage("", async tab => {
     await tab.openAct({ act: "circus-3", width, height, touch });
     for (let turn = 0; turn < 60; turn++) await tryPress(tab, touch ? byFinger(tab) : byMouse(tab));
