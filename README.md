@@ -18,6 +18,8 @@ It's written in Stet, whose pages are experimental. It has been tried only in Ch
 - A press that's let go less than 16 pixels from where it began is a **tap**, by finger or mouse. It
   picks the circle, and writes or strikes nothing. A one-finger swipe that starts on a circle is a drag,
   since the two can't be told apart, so start a scroll on bare chart.
+- A drag is abandoned by Escape, or by letting go outside the part of the chart that shows. A juggler's
+  name hides what's scrolled under it.
 - **Pencil** makes the pad, the number keys and dragging take notes. A note strikes a throw out of a
   blank circle, or puts a prop in a circle or a finale square. Repeating it removes it.
 - **Routes** says how many routes fit a prop, and lists the first 30. Picking one sketches it.

@@ -1,9 +1,11 @@
 // A throw that's being tried out and isn't written yet: one that's dragged from a cell, or whose
 // number the pointer is resting on.
+import browser
 import ./act { Flight, Throw }
 import ./game
 import ./geometry { Point }
 import ./layout
+import ./props { Juggler }
 
 // A press that's let go nearer than this to where it began is a tap, and only picks its circle.
 const shortest_drag_in_pixels = 16.0
@@ -47,7 +49,9 @@ pub fn pick_up(from: Size, event: PointerEvent) {
 pub fn move(event: PointerEvent) {
   if edit @drag is some(drag) and drag.pointer == event.id {
     drag.at = Point { x: event.x / event.width * 100.0, y: event.y / event.height * 100.0 }
-    drag.is_aiming = drag.start.distance_to(in_window(event)) >= shortest_drag_in_pixels
+    spot = in_window(event)
+    drag.is_aiming =
+      drag.start.distance_to(spot) >= shortest_drag_in_pixels and chart_shows_at(spot)
   }
 }
 
@@ -63,3 +67,15 @@ pub fn let_go(event: PointerEvent) {
 pub fn cancel() { @drag = none }
 
 fn in_window(event: PointerEvent) -> Point { Point { x: event.client_x, y: event.client_y } }
+
+// A long chart goes on out of sight, past its frame and under the jugglers' names.
+fn chart_shows_at(spot: Point) -> Bool {
+  document.element_from_point(spot.x, spot.y)?.closest(".board") is not none
+    and not Juggler.all.any(juggler => is_under_name(spot, juggler))
+}
+
+// The names let a press through, so element_from_point doesn't find them.
+fn is_under_name(spot: Point, juggler: Juggler) -> Bool {
+  name = document.element(".name-{juggler.name}").get_bounding_client_rect()
+  name.left <= spot.x < name.right and name.top <= spot.y < name.bottom
+}
