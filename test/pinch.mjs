@@ -2,6 +2,7 @@
 // A pinch on the chart zooms the page, and changes no throw or note.
 import assert from "node:assert/strict";
 import { withPage } from "./chromium.mjs";
+import { between, oneOf } from "./draws.mjs";
 
 const phone = { act: "circus-3", width: 390, height: 800, touch: true };
 
@@ -30,5 +31,70 @@ await withPage("", async tab => {
     await tab.nextFrame();
     const outcome = await tab.run(() => [document.querySelector("#hand-2").textContent, visualViewport.scale > 1.5]);
     assert.deepEqual(outcome, ["4p", true], `with the circle ${isCircleFirst ? "first" : "second"}: ${outcome}`);
+  }
+});
+
+const marks = () => [...document.querySelectorAll(".hand, .strikes s")].map(mark => mark.textContent).join("");
+const isDragging = () => !!document.querySelector(".sketch, .thread");
+
+// Fingers land, move and lift in a drawn order, with never a moment when all are up. The second lands
+// early or in mid-drag, on a circle or anywhere else, and others may follow after one has lifted.
+async function tryFingers(tab) {
+  const places = ["#hand-0", "#hand-1", "#hand-2", "#hand-3", "#hand-5", "#cell-4", ".stage", "hgroup", ".remark"];
+  const steps = [];
+  let down = [];
+  let landed = 0;
+
+  async function land() {
+    const place = oneOf(places);
+    down.push({ id: landed++, ...(await tab.run(middleOf, place)) });
+    steps.push(`${landed - 1} lands on ${place}`);
+    await tab.fingers("touchStart", down);
+  }
+
+  async function move() {
+    const { id } = oneOf(down);
+    down = down.map(finger => (finger.id === id ? moved(finger, 50, 0) : finger));
+    steps.push(`${id} moves`);
+    await tab.fingers("touchMove", down);
+  }
+
+  async function lift() {
+    const lifted = oneOf(down);
+    down = down.filter(finger => finger !== lifted);
+    steps.push(`${lifted.id} lifts`);
+    await tab.fingers("touchEnd", [lifted]);
+  }
+
+  await land();
+  if (between(0, 1) < 0.5) await move();
+  await land();
+  while (down.length > 0) {
+    await tab.nextFrame();
+    assert.ok(!(await tab.run(isDragging)), `a drag goes on after ${steps.join(", ")}`);
+    await oneOf(steps.length < 8 ? [land, move, move, lift, lift] : [lift])();
+  }
+
+  await tab.nextFrame();
+  assert.equal(await tab.run(marks), "", steps.join(", "));
+}
+
+await withPage("", async tab => {
+  for (let turn = 0; turn < 30; turn++) {
+    await tab.openAct(phone);
+    if (turn % 2 === 1) await tab.run(() => document.querySelector('[role="switch"]').click());
+    await tab.nextFrame();
+    await tryFingers(tab);
+
+    // Once they've all lifted, one finger can drag again.
+    await tab.zoom(1);
+    await tab.run(() => document.querySelector("#chart").scrollTo(0, 0));
+    await tab.nextFrame();
+    const finger = await tab.run(middleOf, "#hand-0");
+    await tab.fingers("touchStart", [finger]);
+    await tab.fingers("touchMove", [moved(finger, 100, 0)]);
+    await tab.fingers("touchEnd", []);
+    await tab.nextFrame();
+    assert.equal(await tab.run(marks), "2", `the drag after turn ${turn}`);
   }
 });
