@@ -20,6 +20,8 @@ It's written in Stet, whose pages are experimental. It has been tried only in Ch
   since the two can't be told apart, so start a scroll on bare chart.
 - A drag is abandoned by Escape, or by letting go outside the part of the chart that shows. A juggler's
   name hides what's scrolled under it.
+- A **pinch** on the chart zooms the page. A second finger, wherever it lands, abandons any drag, and
+  no finger begins another until all have lifted.
 - **Pencil** makes the pad, the number keys and dragging take notes. A note strikes a throw out of a
   blank circle, or puts a prop in a circle or a finale square. Repeating it removes it.
 - **Routes** says how many routes fit a prop, and lists the first 30. Picking one sketches it.
@@ -58,6 +60,8 @@ It's written in Stet, whose pages are experimental. It has been tried only in Ch
 - Pressing Hint again and again, without moving, solves the act and loses no right throw or note. A
   click or tap leaves the button where it is, until the act is solved. The hinted circle and the open
   list are brought into view only as far as that allows. By keyboard, a hint may move the button.
+- Touching the chart changes a throw or a note only by a drag with one finger or the mouse, let go on
+  the part that shows.
 - A swap changes no throw, and loses no note, star or step of Undo. It can be made at any time, and is
   saved with its act alone. It isn't a step of Undo, doesn't mark the act begun, outlasts Start over,
   and isn't in the address. The jugglers' own props can't be swapped.
@@ -171,6 +175,8 @@ then uses that search, that right notes don't sway it, and that a second press l
   strikes are legible was judged by eye.
 - **That Hint stays under the pointer,** and shows as much of a hint as it can. `test/hint_anywhere.mjs`
   plays drawn acts to the end in 13 windows, by mouse and by finger, at drawn spots, scrolls and zooms.
+- **That only a drag changes the chart.** `test/gestures.mjs` compares drawn presses with a model, and
+  `test/pinch.mjs` checks the zoom, and draws orders of several fingers. Touch is emulated in both.
 - **That every part of the page agrees on what each spectator threw.** `game.stet` puts the stand-ins
   into the puzzle and the notes before any view reads them, and page tests read back each part. Swaps
   from two tabs, mixed with notes, Undo and Redo, are compared with a model over one long run.

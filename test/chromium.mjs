@@ -108,6 +108,9 @@ async function openTab(send, address) {
     await command("Emulation.setTouchEmulationEnabled", { enabled: touch, maxTouchPoints: 5 });
     await command("Page.navigate", { url: new URL(`?act=${act}`, address).href });
     await waitFor("#hand-0");
+
+    // Otherwise a swipe to the right could go back to the act before.
+    await command("Page.resetNavigationHistory");
     await zoom(1);
     await run(() => scrollTo(0, 0));
   }

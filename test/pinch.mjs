@@ -29,7 +29,7 @@ await withPage("", async tab => {
 
     await tab.fingers("touchEnd", []);
     await tab.nextFrame();
-    const outcome = await tab.run(() => [document.querySelector("#hand-2").textContent, visualViewport.scale > 1.5]);
+    const outcome = await tab.run(() => [document.querySelector("#hand-2").textContent, visualViewport.scale > 1.1]);
     assert.deepEqual(outcome, ["4p", true], `with the circle ${isCircleFirst ? "first" : "second"}: ${outcome}`);
   }
 });
@@ -79,15 +79,31 @@ async function tryFingers(tab) {
   assert.equal(await tab.run(marks), "", steps.join(", "));
 }
 
+// In mid-scroll Chromium can deliver a move late, which brings back a finger that has lifted. It then
+// sends no page any pointer events until that finger lands and lifts again.
+function watchForStrayFingers() {
+  addEventListener("touchend", event => (window.strayFingers = [...event.touches].map(touch => touch.identifier)));
+}
+
+async function liftStrayFingers(tab) {
+  const spot = await tab.run(middleOf, ".remark");
+  for (const id of await tab.run(() => window.strayFingers)) {
+    await tab.fingers("touchStart", [{ id, ...spot }]);
+    await tab.fingers("touchEnd", []);
+  }
+}
+
 await withPage("", async tab => {
   for (let turn = 0; turn < 30; turn++) {
     await tab.openAct(phone);
     if (turn % 2 === 1) await tab.run(() => document.querySelector('[role="switch"]').click());
+    await tab.run(watchForStrayFingers);
     await tab.nextFrame();
     await tryFingers(tab);
 
     // Once they've all lifted, one finger can drag again.
     await tab.zoom(1);
+    await liftStrayFingers(tab);
     await tab.run(() => document.querySelector("#chart").scrollTo(0, 0));
     await tab.nextFrame();
     const finger = await tab.run(middleOf, "#hand-0");

@@ -19,6 +19,7 @@ pub view Board() {
         class="board"
         role="group"
         aria-label="Juggling chart"
+        on.mount={sketch.watch_for_pinches()}
         on.pointermove={sketch.move(event)}
         on.pointerup={sketch.let_go(event)}
         on.pointercancel={sketch.cancel()}

@@ -3,7 +3,7 @@
 .hand, .keeper, .rest { display: grid; place-items: center; width: 100%; height: 100%; padding: 0 }
 
 .hand, .keeper { border: 2.5px solid var(--prop); background: #fffdf6 }
-.hand { border-radius: 50%; color: var(--ink); font: 700 1.2rem/1 var(--font-heading); cursor: pointer; touch-action: none }
+.hand { border-radius: 50%; color: var(--ink); font: 700 1.2rem/1 var(--font-heading); cursor: pointer; touch-action: pinch-zoom }
 .keeper { padding: 3px; border-radius: 10px }
 
 /* A hand that nothing has been thrown to yet. */

@@ -66,6 +66,12 @@ pub fn let_go(event: PointerEvent) {
 
 pub fn cancel() { @drag = none }
 
+// A second finger, anywhere on the page, makes it a pinch. A finger's touchstart comes after its
+// pointerdown, so this also ends a drag that a later finger has only just begun.
+pub fn watch_for_pinches() {
+  document.on_touchstart(event => if event.touches.size > 1 { cancel() })
+}
+
 fn in_window(event: PointerEvent) -> Point { Point { x: event.client_x, y: event.client_y } }
 
 // A long chart goes on out of sight, past its frame and under the jugglers' names.
