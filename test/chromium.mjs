@@ -93,6 +93,12 @@ async function openTab(send, address) {
     return firstPixel(Buffer.from(data, "base64"));
   }
 
+  // A PNG of part of the page, in base 64, with three dots each way to a pixel.
+  async function picture({ x, y, width, height }) {
+    await waitUntil(() => document.getAnimations().length === 0);
+    return (await command("Page.captureScreenshot", { clip: { x, y, width, height, scale: 3 } })).data;
+  }
+
   // With less motion, each arc is drawn whole at once.
   const features = [{ name: "prefers-reduced-motion", value: "reduce" }];
   const screen = { width: 1300, height: 900, deviceScaleFactor: 1, mobile: false };
@@ -100,6 +106,12 @@ async function openTab(send, address) {
   await command("Emulation.setDeviceMetricsOverride", screen);
   await command("Page.navigate", { url: address });
   const resize = (width, height) => command("Emulation.setDeviceMetricsOverride", { ...screen, width, height });
+
+  // The theme is "dark", "light", or null for ordinary colors.
+  function setHighContrast(theme) {
+    const forced = [{ name: "forced-colors", value: "active" }, { name: "prefers-color-scheme", value: theme }];
+    return command("Emulation.setEmulatedMedia", { features: theme ? [...features, ...forced] : features });
+  }
 
   // Opens an act with nothing saved. With touch, the window is a phone's, and can be zoomed.
   async function openAct({ act, width, height, touch = false }) {
@@ -134,7 +146,7 @@ async function openTab(send, address) {
     await nextFrame();
   }
 
-  return { run, waitFor, colorAt, resize, openAct, zoom, nextFrame, mouse, fingers, click, tap };
+  return { run, waitFor, colorAt, picture, resize, setHighContrast, openAct, zoom, nextFrame, mouse, fingers, click, tap };
 }
 
 export async function withPage(query, steps) {
