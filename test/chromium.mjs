@@ -130,6 +130,7 @@ async function openTab(send, address) {
   const zoom = pageScaleFactor => command("Emulation.setPageScaleFactor", { pageScaleFactor });
   const nextFrame = () => run(() => new Promise(resolve => requestAnimationFrame(() => setTimeout(resolve))));
   const mouse = (type, spot) => command("Input.dispatchMouseEvent", { type, ...spot, button: "left", clickCount: 1 });
+  const hover = spot => command("Input.dispatchMouseEvent", { type: "mouseMoved", ...spot });
   const fingers = (type, touchPoints) => command("Input.dispatchTouchEvent", { type, touchPoints });
 
   async function click(spot) {
@@ -146,7 +147,7 @@ async function openTab(send, address) {
     await nextFrame();
   }
 
-  return { run, waitFor, colorAt, picture, resize, setHighContrast, openAct, zoom, nextFrame, mouse, fingers, click, tap };
+  return { run, waitFor, colorAt, picture, resize, setHighContrast, openAct, zoom, nextFrame, mouse, hover, fingers, click, tap };
 }
 
 export async function withPage(query, steps) {

@@ -1,7 +1,8 @@
 #!/usr/bin/env node
-// In high contrast a strike has a line across it and can still be read, and a written throw has no line.
+// In any colors, a strike has a line across it and can still be read, and a written throw has no line.
 import assert from "node:assert/strict";
 import { withPage } from "./chromium.mjs";
+import { between } from "./draws.mjs";
 
 async function press(...selectors) {
   for (const selector of selectors) {
@@ -78,6 +79,29 @@ await withPage("", async tab => {
         const looks = [await looksOf(tab, 0), await looksOf(tab, 2), await looksOf(tab, 1)];
         const name = `${theme}, ${width} wide, with hand ${picked} picked: ${looks}`;
         assert.deepEqual(looks, [crossed(["1", "2", "3"]), crossed(["2p"]), ["2p clean"]], name);
+      }
+    }
+  }
+});
+
+// Strikes are drawn smaller as they get more, so this adds all ten, in a drawn order.
+await withPage("", async tab => {
+  await tab.openAct({ act: "circus-3", width: 390, height: 800 });
+  await tab.run(press, '[role="switch"]');
+  const throws = ["1", "2", "3", "4", "5", "1p", "2p", "3p", "4p", "5p"];
+  const unstruck = [...throws];
+  while (unstruck.length > 0) {
+    const [next] = unstruck.splice(Math.floor(between(0, unstruck.length)), 1);
+    await tab.run(press, "#hand-3", strikeButton(next));
+    const struck = throws.filter(name => !unstruck.includes(name));
+    for (const theme of ["dark", "light", null]) {
+      await tab.setHighContrast(theme);
+      for (const state of ["picked", "not picked", "under the mouse"]) {
+        await tab.run(press, state === "picked" ? "#hand-3" : "#hand-0");
+        const { x, y } = await tab.run(() => document.querySelector("#hand-3").getBoundingClientRect().toJSON());
+        await tab.hover(state === "under the mouse" ? { x: x + 21, y: y + 21 } : { x: 0, y: 0 });
+        const looks = await looksOf(tab, 3);
+        assert.deepEqual(looks, crossed(struck), `${theme ?? "ordinary"}, ${state}: ${looks}`);
       }
     }
   }
