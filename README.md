@@ -66,7 +66,8 @@ It's written in Stet, whose pages are experimental. It has been tried only in Ch
   saved with its act alone. It isn't a step of Undo, doesn't mark the act begun, outlasts Start over,
   and isn't in the address. The jugglers' own props can't be swapped.
 - Every part of the page agrees on what each spectator threw, and no two props of an act share a name.
-- A strike on the chart is plainly crossed out, as on the pad, and still legible.
+- A strike on the chart is plainly crossed out, as on the pad, and still legible, in high contrast too.
+  It never looks like a written throw.
 
 The brief left some things open, and these were our choices. Rests are printed on the chart, so
 every other hand is busy. "Crossed over" means passed to the other juggler. Clues don't count the
@@ -171,8 +172,10 @@ then uses that search, that right notes don't sway it, and that a second press l
   each venue. `slow/every_act.stet` does it for all 39,996 acts, and all of them pass. It takes about
   ten minutes, so run it by hand after a change to the composer, the clues or the wording.
 - **That both throws of a collision turn red,** and that a lone strike has a bold stroke.
-  `test/paint.mjs` reads the pixels in Chromium. No other color on the screen is checked, and that
-  strikes are legible was judged by eye.
+  `test/paint.mjs` reads the pixels in Chromium.
+- **That a line crosses every strike, and its number stands out,** in ordinary colors and in Chromium's
+  emulated dark and light high contrast (`test/strikes.mjs`). That the numbers can be told apart was judged
+  by eye. No other color on the screen is checked.
 - **That Hint stays under the pointer,** and shows as much of a hint as it can. `test/hint_anywhere.mjs`
   plays drawn acts to the end in 13 windows, by mouse and by finger, at drawn spots, scrolls and zooms.
 - **That only a drag changes the chart.** `test/gestures.mjs` compares drawn presses with a model, and

@@ -87,6 +87,15 @@ button.keeper { cursor: pointer }
 .hand.collides { border-color: var(--alarm); background: var(--alarm); color: #fff }
 .hand.falls { border-color: var(--alarm); color: var(--alarm) }
 
+/* High contrast would put a patch behind each strike's number, over its stroke. The look leaves the
+   picked circle its ordinary colors, so its strikes keep theirs. The stroke goes in front of all but the
+   smallest numbers. */
+@media (forced-colors: active) {
+  .strikes { forced-color-adjust: none }
+  .hand:not([aria-current="true"]) + .strikes { --fill: ButtonFace; color: ButtonText }
+  .strikes:not(:has(s:nth-child(5))) s::after { z-index: 1 }
+}
+
 /* A burst behind the hand where two things meet. */
 .crowded::before {
   content: "";
