@@ -94,6 +94,14 @@ The ticket for Swap left these to us:
 - While a Swap menu is open, the keys belong to it, and none reaches the chart.
 - A swap alone doesn't make its act the one that a later visit resumes.
 
+The ticket for Hint and touch left these to us:
+
+- Hint's button is held still, and not just kept under the pointer. So in a short window, a list that a
+  click or tap opens can be out of view, and the page can gain some blank space at its end.
+- For the same reason the button has one width, and the page always has its scroll bar. Where the chart
+  sticks to the bottom of the window, it's there even if the clues are short.
+- The 16 pixels are the page's own, so they grow with the zoom.
+
 ## What's proved
 
 The proofs cover the rules, and not the page that uses them. What's drawn, said, performed and saved is
