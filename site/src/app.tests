@@ -1,5 +1,5 @@
 import test_tabs { css, open_tab, role }
-import ./player { cell, cells, put, remark, solve_first_act }
+import ./player { cell, cells, nearly_solve_first_act, put, remark, solve_first_act }
 
 with test_tabs
 
@@ -129,7 +129,7 @@ test "on a phone, the page doesn't scroll sideways, and the chart and its pad st
 test "a double click on the winning number doesn't skip to the next act" {
   tab = open_tab("/")
   tab.resize(390, 760)
-  for key in "1 p f 3 left 2 p f 2 down 1 p f".words() { tab.press(key) }
+  nearly_solve_first_act(tab)
   number = tab.bounding_box("Throw 2")
   tab.double_click("Throw 2")
   expect remark(tab).starts_with("Bravo!")

@@ -10,8 +10,6 @@ fn place_of(score: Score, prop: Int, time: F64) -> Point {
   score.pose(score.journeys[prop], time).at
 }
 
-fn distance(a: Point, b: Point) -> F64 { (a.x - b.x).hypot(a.y - b.y) }
-
 test "a prop is in the hand that the chart says, on each of its beats" {
   score = score_of(small_chart())
   stops = [
@@ -21,7 +19,7 @@ test "a prop is in the hand that the chart says, on each of its beats" {
     (5.0, :otto, :left),
   ]
   for (time, juggler, grip) in stops {
-    expect distance(place_of(score, 0, time), score.palm(juggler, grip, time)) < 16.0
+    expect place_of(score, 0, time).distance_to(score.palm(juggler, grip, time)) < 16.0
   }
 }
 
@@ -35,7 +33,7 @@ test "in the largest acts too, each prop is in the hand or on the head that the 
         (beat, juggler) = (hand / 2, Juggler.all[hand % 2])
         grip = if beat == 12 { Grip.head } else { [Grip.right, :left][beat % 2] }
         time = F64(beat)
-        expect distance(place_of(score, prop, time), score.palm(juggler, grip, time)) < 16.0
+        expect place_of(score, prop, time).distance_to(score.palm(juggler, grip, time)) < 16.0
       }
     }
   }
@@ -44,7 +42,7 @@ test "in the largest acts too, each prop is in the hand or on the head that the 
 test "a tossed prop starts in the audience" {
   score = score_of(small_chart())
   expect place_of(score, 2, curtain_up).y > floor
-  expect distance(place_of(score, 2, 2.0), score.palm(:otto, :right, 2.0)) < 16.0
+  expect place_of(score, 2, 2.0).distance_to(score.palm(:otto, :right, 2.0)) < 16.0
 }
 
 test "a greater number flies higher" {
@@ -77,7 +75,7 @@ fn expect_no_prop_to_jump_or_leave(score: Score) {
     while time < score.curtain_down() {
       time += 0.02
       now = score.pose(journey, time).at
-      expect distance(before, now) < 15.0
+      expect before.distance_to(now) < 15.0
       expect now.x.abs() < 260.0 and 15.0 < now.y < 280.0
       before = now
     }

@@ -1,11 +1,12 @@
 import test_tabs { BrowserTab, css, open_tab }
-import ./player { cell, cells, press_each, remark }
+import ./player { cell, cells, nearly_solve_first_act, press_each, remark }
 
 with test_tabs
 
 test "the first act can be solved with the keyboard alone" {
   tab = open_tab("/")
-  press_each(tab, "1 p f 3 left 2 p f 2 down 1 p f 2")
+  nearly_solve_first_act(tab)
+  tab.press("2")
   expect cells(tab) == ["1p", "2p", "3", "2", "1p", "2"]
   expect remark(tab).starts_with("Bravo!")
   press_each(tab, "1 p backspace")

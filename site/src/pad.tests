@@ -1,7 +1,9 @@
 // Taking notes on the first act, whose chart is drawn in player.tests.
-import test_tabs { BrowserTab, css, open_blank_tab, open_tab, role, wait }
+import test_tabs { BrowserTab, css, open_tab, role, wait }
 import ./props
-import ./player { cell, cells, is_pencilled, press_each, put, remark, solve_first_act, strikes }
+import ./player {
+  cell, cells, is_pencilled, open_with_touch, press_each, put, remark, solve_first_act, strikes,
+}
 
 with test_tabs
 
@@ -102,10 +104,7 @@ test "with Pencil on, the keys reach the finale, and O goes through the props" {
 }
 
 test "a finger takes both kinds of note" {
-  tab = open_blank_tab()
-  tab.add_touch_screen()
-  tab.visit("/")
-  tab.resize(390, 800)
+  tab = open_with_touch("/")
   for target in ["Pencil", cell(9), "Pencil in the club", cell(1), "Strike out throw 1"] {
     tab.tap(target)
     wait(1s)
@@ -114,7 +113,6 @@ test "a finger takes both kinds of note" {
   expect is_pencilled(tab, 9, :club) and strikes(tab, 1) == ["1"]
 }
 
-// The ticket's case 6.
 test "a wrong note doesn't stop a win, which hides and locks it until Undo" {
   tab = with_pencil()
   put(tab, 9, "Pencil in the club")

@@ -3,9 +3,18 @@
 //   beat   1         2     3          4    | 5      6
 //   Ida    ring 1p   rest  2          2    | club   teapot
 //   Otto   club 2p   3     teapot 1p  rest | ring   rest
-import test_tabs { BrowserTab, css }
+import test_tabs { BrowserTab, css, open_blank_tab }
 import ./chart { Chart }
 import ./props { Prop }
+
+// The window is a phone's by default. A touch screen has to be there before the page loads.
+pub fn open_with_touch(address: Str, width: Int = 390, height: Int = 800) -> BrowserTab {
+  tab = open_blank_tab()
+  tab.add_touch_screen()
+  tab.resize(width, height)
+  tab.visit(address)
+  tab
+}
 
 // Hands are numbered down each column in turn, so Ida's are even and Otto's are odd.
 pub fn cell(hand: Int) -> Text { css("#hand-{hand}") }
@@ -27,6 +36,11 @@ pub fn solve_first_act(tab: BrowserTab) {
   put(tab, 4, "Throw 2")
   put(tab, 5, "Pass 1")
   put(tab, 6, "Throw 2")
+}
+
+// This uses only the keyboard. It stops in Ida on beat 4, the last blank, where a 2 wins.
+pub fn nearly_solve_first_act(tab: BrowserTab) {
+  press_each(tab, "1 p f 3 left 2 p f 2 down 1 p f")
 }
 
 pub fn type_chart(tab: BrowserTab, throws: Chart) {

@@ -54,7 +54,6 @@ test "hints alone solve the largest kind of act" {
   expect remark(tab).starts_with("Bravo!")
 }
 
-// The ticket's case 4.
 test "a wrong note is pointed out, and a second press removes just that one" {
   tab = open_tab("/")
   tab.click("Pencil")
@@ -99,7 +98,6 @@ test "a hint goes when a note changes" {
   expect tab.is_visible("Hint") and tab.count(css(".hinted")) == 0
 }
 
-// Case 7.
 test "a hint opens the list of the prop with the fewest routes" {
   tab = open_tab("/?act=hall-5")
   put(tab, 0, "Throw 4")
@@ -114,7 +112,6 @@ test "a hint opens the list of the prop with the fewest routes" {
   expect tab.name_of(cell(4)) == "Ida on beat 3 throws the boot: 4"
 }
 
-// Case 8.
 test "on a phone, the list that a hint opens shows above the chart, with its cell" {
   tab = open_tab("/?act=circus-3")
   tab.resize(390, 800)

@@ -7,7 +7,7 @@ import ./samples { scribbled }
 import ./venues { Venue }
 import ./wording
 
-// The ticket's rules, applied to each route that the reader finds.
+// README.md's rules for a route that fits, applied to each route that the reader finds.
 fn model(made: Puzzle, work: Work, entrance: Entrance) -> List<Text> {
   sentences =
     made.clues.map(wording.sentence).filter(said => said.starts_with("The {entrance.prop.name} "))
@@ -65,7 +65,7 @@ fn on_the_blank_chart(venue: Venue, number: Number, prop: Prop) -> List<Text> {
     .map(route => wording.route_name(route))
 }
 
-test "the ticket's blank charts have the routes that it gives" {
+test "three props have the routes that they're known to have on a blank chart" {
   expect on_the_blank_chart(:street, 1, :teapot) == ["1p 1", "1p 1p", "1p 2"]
   expect on_the_blank_chart(:street, 1, :ring).size == 20
   club = on_the_blank_chart(:circus, 3, :club)

@@ -10,7 +10,6 @@ const clubs_routes: List<Text> = [
   "1 1p 1 1", "1 1p 1 2", "1 1p 2", "1 2p 1", "1 2p 2", "2p 1 1", "2p 1 2", "2p 2",
 ]
 
-// The ticket's case 1.
 test "each prop lists its routes, and picking one sketches it and writes nothing" {
   tab = open_tab("/")
   expect tab.count(css(".routes")) == 0
@@ -28,7 +27,6 @@ test "each prop lists its routes, and picking one sketches it and writes nothing
   expect tab.count(css(".routes, .route")) == 0
 }
 
-// Case 2.
 test "the list follows notes, which are undone, saved and cleared as throws are" {
   tab = open_tab("/")
   tab.click("Pencil")
@@ -53,7 +51,6 @@ test "the list follows notes, which are undone, saved and cleared as throws are"
   expect is_pencilled(tab, 6, :teapot) and strikes(tab, 1) == ["1"]
 }
 
-// Case 3.
 test "a strike is ignored while a throw hides it" {
   tab = open_tab("/")
   press_each(tab, "n down 1")
@@ -64,7 +61,6 @@ test "a strike is ignored while a throw hides it" {
   expect strikes(tab, 1) == ["1"] and listed_routes(tab) == ["2p 1 1", "2p 1 2", "2p 2"]
 }
 
-// Case 5.
 test "a route can't land where another throw does, even if its own throw is written" {
   tab = open_tab("/")
   put(tab, 3, "Pass 1")
@@ -75,7 +71,6 @@ test "a route can't land where another throw does, even if its own throw is writ
   expect routes_of(tab, "teapot").size == 3
 }
 
-// Case 8.
 test "a long list counts every route, and shows the first 30" {
   tab = open_tab("/?act=circus-3")
   listed = routes_of(tab, "club")

@@ -1,5 +1,5 @@
-import test_tabs { BrowserTab, css, open_blank_tab, open_tab }
-import ./player { cell, cells, put, strikes }
+import test_tabs { BrowserTab, css, open_tab }
+import ./player { cell, cells, nearly_solve_first_act, open_with_touch, put, strikes }
 
 with test_tabs
 
@@ -60,9 +60,7 @@ test "a drag is abandoned by Escape, or by letting go off the chart" {
 }
 
 test "a finger draws a throw, unless its touch is interrupted" {
-  tab = open_blank_tab()
-  tab.add_touch_screen()
-  tab.visit("/")
+  tab = open_with_touch("/", width: 1280)
   tab.finger_down(cell(0), 21.0, 21.0)
   tab.finger_move(cell(3), 21.0, 21.0)
   tab.cancel_touch()
@@ -94,7 +92,8 @@ test "a drag that's under way when Back changes the act writes nothing there" {
 test "a number that the pointer rested on at the win isn't sketched on the next act" {
   tab = open_tab("/")
   tab.hover("Pass 3")
-  for key in "1 p f 3 left 2 p f 2 down 1 p f 2".words() { tab.press(key) }
+  nearly_solve_first_act(tab)
+  tab.press("2")
   tab.click("Next act")
   expect tab.count(css(".sketch")) == 0
 }
@@ -115,7 +114,7 @@ fn expect_sketch_to_end(sketching: Sketching, interruption: Interruption) {
   tab.click("Street Corner act 1, new")
 
   // This leaves just the last throw to write, and either sketch tries a wrong one there.
-  for key in "1 p f 3 left 2 p f 2 down 1 p f".words() { tab.press(key) }
+  nearly_solve_first_act(tab)
   match sketching {
     :dragging => start_drag(tab, 6, 9)
     :resting_on_a_number => tab.hover("Pass 1")
@@ -139,14 +138,6 @@ fn expect_sketch_to_end(sketching: Sketching, interruption: Interruption) {
   tab.close()
 }
 
-fn open_on_phone() -> BrowserTab {
-  tab = open_blank_tab()
-  tab.add_touch_screen()
-  tab.resize(390, 800)
-  tab.visit("/?act=circus-3")
-  tab
-}
-
 // Touches this far to the right of a circle's center, which may be outside it, and slips further.
 fn slip(tab: BrowserTab, hand: Int, right: F64, further: F64) {
   (board, circle) = (tab.bounding_box(css(".board")), tab.bounding_box(cell(hand)))
@@ -163,7 +154,7 @@ fn swipe(tab: BrowserTab, from: Int, to: Int) {
 }
 
 test "a tap that slips into the next beat picks its circle, and leaves its throw" {
-  tab = open_on_phone()
+  tab = open_with_touch("/?act=circus-3")
   put(tab, 0, "Pass 5")
   put(tab, 2, "Pass 4")
   slip(tab, 0, 20.0, 6.0)
@@ -175,7 +166,7 @@ test "a tap that slips into the next beat picks its circle, and leaves its throw
 }
 
 test "with Pencil on, a tap that slips strikes nothing, and a drag of one beat does" {
-  tab = open_on_phone()
+  tab = open_with_touch("/?act=circus-3")
   tab.click("Pencil")
   slip(tab, 1, 20.0, 6.0)
   expect strikes(tab, 1) == [] and tab.is_disabled("Undo")
@@ -184,7 +175,7 @@ test "with Pencil on, a tap that slips strikes nothing, and a drag of one beat d
 }
 
 test "on a phone, a drag of one beat writes a 1 or a 1p" {
-  tab = open_on_phone()
+  tab = open_with_touch("/?act=circus-3")
   swipe(tab, 0, 2)
   expect cells(tab)[0] == "1"
   swipe(tab, 0, 3)

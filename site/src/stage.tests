@@ -1,5 +1,5 @@
 import test_tabs { BrowserTab, css, open_tab, wait }
-import ./player { put, solve_first_act }
+import ./player { cells, press_each, put, solve_first_act }
 
 with test_tabs
 
@@ -90,8 +90,8 @@ test "props ride their arcs on the chart while they're in the air" {
 
 test "a clean act that isn't the one in the clues gets no ovation" {
   tab = open_tab("/")
-  for key in "2 f 2 down 1 p f 2 down left 3 left 1".words() { tab.press(key) }
-  expect player.cells(tab) == ["2", "1", "3", "2", "1p", "2"]
+  press_each(tab, "2 f 2 down 1 p f 2 down left 3 left 1")
+  expect cells(tab) == ["2", "1", "3", "2", "1p", "2"]
   tab.click("Rehearse")
   wait(5s)
   expect mood(tab) == "beaming" and tab.count(css(".cheering, .confetti")) == 0

@@ -1,10 +1,10 @@
 // Most of these play the first act, whose chart is drawn in player.tests.
 import random
-import test_tabs { BrowserTab, css, open_blank_tab, open_tab, role, wait }
+import test_tabs { BrowserTab, css, open_tab, role, wait }
 import ./props { Prop, spectators_props }
 import ./player {
-  cell, cells, drawings, is_in_window, is_pencilled, listed_routes, press_each, put, remark,
-  route_count, routes_of, solve_first_act,
+  cell, cells, drawings, is_in_window, is_pencilled, listed_routes, open_with_touch, press_each,
+  put, remark, route_count, routes_of, solve_first_act,
 }
 
 with test_tabs
@@ -16,7 +16,6 @@ fn swap(tab: BrowserTab, thrown: Str, choice: Str) {
 
 fn title(tab: BrowserTab) -> Text { tab.texts(css("hgroup h2")).join("") }
 
-// The ticket's case 1.
 test "only a tossed prop has a Swap, and its stand-in takes its place without beginning the act" {
   tab = open_tab("/")
   expect tab.count(css(".swap")) == 1 and drawings(tab, "main", :teapot) == 3
@@ -39,7 +38,6 @@ test "only a tossed prop has a Swap, and its stand-in takes its place without be
   expect tab.is_visible("Street Corner act 1, new")
 }
 
-// Case 2.
 test "a note follows its spectator through swaps, Undo and Redo" {
   tab = open_tab("/")
   tab.click("Pencil")
@@ -62,7 +60,6 @@ test "a note follows its spectator through swaps, Undo and Redo" {
   expect is_pencilled(tab, 6, :hat)
 }
 
-// Case 3.
 test "Hint calls a wrong note by its new name, and removes it" {
   tab = open_tab("/")
   tab.click("Pencil")
@@ -74,7 +71,6 @@ test "Hint calls a wrong note by its new name, and removes it" {
   expect tab.count(css(".pencilled")) == 0
 }
 
-// Case 4.
 test "a solved act stays solved, and the show juggles the stand-in" {
   tab = open_tab("/")
   solve_first_act(tab)
@@ -92,7 +88,6 @@ test "a solved act stays solved, and the show juggles the stand-in" {
   expect tab.is_visible("Street Corner act 1, solved")
 }
 
-// Case 5.
 test "a swap is saved with its act alone, outlasts Start over, and isn't in the address" {
   tab = open_tab("/")
   swap(tab, "teapot", "Cake")
@@ -107,7 +102,6 @@ test "a swap is saved with its act alone, outlasts Start over, and isn't in the 
   expect title(tab) == "Mind the Teapot!"
 }
 
-// Case 6.
 test "each spectator's prop is swapped by itself, and the title follows the first" {
   tab = open_tab("/?act=fair-1")
   swap(tab, "umbrella", "Hat")
@@ -251,7 +245,6 @@ test "whichever of two tabs swaps, both agree on who threw what, and no note or 
   }
 }
 
-// Case 7.
 test "on a phone, the keyboard alone makes a swap, and writes nothing" {
   tab = open_tab("/?act=circus-3")
   tab.resize(390, 800)
@@ -287,9 +280,7 @@ test "no key reaches the chart from an open menu, where typing finds a prop and 
 
 test "a finger makes a swap, from a menu that fits on a phone" {
   set_time_limit(120s)
-  tab = open_blank_tab()
-  tab.add_touch_screen()
-  tab.visit("/?act=circus-3")
+  tab = open_with_touch("/?act=circus-3")
   for (width, height, thrown, wanted) in [
     (390, 800, Prop.boot, Prop.cake),
     (320, 640, :cake, :umbrella),
