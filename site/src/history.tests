@@ -25,6 +25,17 @@ test "Start over can be undone after a look at another act" {
   expect cells(tab) == ["1p", "", "", "", "", ""]
 }
 
+test "Undo keeps an act's last 1,000 steps" {
+  set_time_limit(120s)
+  tab = open_tab("/")
+  tab.press("3")
+  for _ in 0..500 { press_each(tab, "1 2") }
+  for _ in 0..999 { tab.press("ctrl+z") }
+  expect cells(tab)[0] == "1"
+  tab.click("Undo")
+  expect cells(tab)[0] == "3" and tab.is_disabled("Undo")
+}
+
 type Move = write(height: Height) | strike | start_over | undo | redo | other_act
 data Turn { is_second_tab: Bool, move: Move }
 type Turns = List<Turn> where it.size <= 16

@@ -72,6 +72,22 @@ test "with Pencil on, Erase clears the selected hand's strikes in one step" {
   expect strikes(tab, 1) == ["1", "2"]
 }
 
+test "with Pencil on, Erase leaves a throw, and clears the strikes that it hides" {
+  tab = with_pencil()
+  put(tab, 3, "Strike out throw 1")
+  tab.click("Pencil in the ring")
+  expect strikes(tab, 3) == ["1"]
+  tab.click("Pencil")
+  tab.click("Throw 3")
+  tab.click("Pencil")
+  expect is_pencilled(tab, 3, :ring)
+  tab.click("Erase")
+  expect tab.count(css(".pencilled")) == 0 and tab.texts(cell(3)) == ["3"]
+  tab.click("Pencil")
+  tab.click("Erase")
+  expect tab.texts(cell(3)) == [""] and strikes(tab, 3) == []
+}
+
 test "a prop is pencilled into a circle, replaced by a second, and removed by repeating it" {
   tab = with_pencil()
   expect tab.is_disabled("Pencil in the club")

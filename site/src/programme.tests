@@ -1,4 +1,4 @@
-import test_tabs { BrowserTab, css, open_tab }
+import test_tabs { BrowserTab, css, open_blank_tab, open_tab }
 import ./player { cell, cells, put, remark, solve_first_act, type_chart }
 import ./samples { written }
 
@@ -26,6 +26,18 @@ test "going to a smaller act drops a selection that it has no cell for" {
   tab.click("Programme")
   tab.click("Street Corner act 1, new")
   expect remark(tab).starts_with("Ida on beat 1")
+}
+
+test "going to another act leaves Pencil on and closes the list, and a reload turns Pencil off" {
+  tab = open_tab("/")
+  tab.click("Pencil")
+  tab.click("Routes for the club")
+  expect tab.count(css(".routes")) == 1
+  tab.click("Programme")
+  tab.click("Street Corner act 2, new")
+  expect tab.is_checked("Pencil") and tab.count(css(".routes")) == 0
+  tab.reload()
+  expect not tab.is_checked("Pencil")
 }
 
 test "the programme marks what's begun and what's solved" {
@@ -99,6 +111,15 @@ test "a saved chart that doesn't fit its act is ignored" {
     tab.reload()
     expect cells(tab) == ["", "", "", "", "", ""]
   }
+}
+
+test "progress that can't be read is set aside, and new work is saved" {
+  tab = open_blank_tab()
+  tab.store(:local, "progress", "nonsense")
+  tab.visit("/")
+  put(tab, 0, "Pass 1")
+  tab.reload()
+  expect cells(tab)[0] == "1p" and tab.stored(:local, "progress.unread") == "nonsense"
 }
 
 test "the game goes on when nothing can be saved" {

@@ -122,6 +122,15 @@ test "on a phone, the list that a hint opens shows above the chart, with its cel
   expect hinted.x >= 48.0 and hinted.x + hinted.width <= 384.0
 }
 
+test "Enter on Hint leaves the focus there, and H takes it to the hinted circle" {
+  tab = open_tab("/")
+  tab.focus("Hint")
+  press_each(tab, "enter enter")
+  expect tab.texts(cell(5)) == ["1p"] and tab.is_focused("Hint")
+  tab.press("h")
+  expect tab.is_focused(cell(4)) and tab.texts(cell(4)) == [""]
+}
+
 test "by keyboard, a hint brings its list into view even if that moves the button" {
   for key in ["h", "enter"] {
     tab = open_tab("/?act=circus-3", browser: key)

@@ -102,6 +102,18 @@ test "a swap is saved with its act alone, outlasts Start over, and isn't in the 
   expect title(tab) == "Mind the Teapot!"
 }
 
+test "a swap alone doesn't make its act the one that a later visit resumes" {
+  tab = open_tab("/?act=fair-1")
+  put(tab, 0, "Throw 1")
+  tab.click("Programme")
+  tab.click("Street Corner act 1, new")
+  swap(tab, "teapot", "Cake")
+  tab.visit("/")
+  expect tab.texts(css("hgroup p")) == ["Village Fair · Act 1"]
+  tab.visit("/?act=street-1")
+  expect title(tab) == "The Uninvited Cake"
+}
+
 test "each spectator's prop is swapped by itself, and the title follows the first" {
   tab = open_tab("/?act=fair-1")
   swap(tab, "umbrella", "Hat")
