@@ -8,6 +8,7 @@ import { tmpdir } from "node:os";
 import { extname, join } from "node:path";
 import { setTimeout as sleep } from "node:timers/promises";
 import { inflateSync } from "node:zlib";
+import * as inPage from "./in_page.mjs";
 
 const contentTypes = { ".html": "text/html", ".js": "text/javascript", ".svg": "image/svg+xml" };
 
@@ -66,14 +67,14 @@ function firstPixel(png) {
   return { red, green, blue };
 }
 
-async function openTab(send, address) {
+async function openTab(send, origin) {
   const { targetId } = await send("Target.createTarget", { url: "about:blank" });
   const { sessionId } = await send("Target.attachToTarget", { targetId, flatten: true });
   const command = (method, params) => send(method, params, sessionId);
 
-  // Runs a function in the page.
+  // Runs a function in the page, where it can call those of in_page.mjs.
   async function run(code, ...values) {
-    const expression = `(${code})(...${JSON.stringify(values)})`;
+    const expression = `(() => { ${Object.values(inPage).join("\n")}; return (${code})(...${JSON.stringify(values)}); })()`;
     const reply = await command("Runtime.evaluate", { expression, returnByValue: true, awaitPromise: true });
     if (reply.exceptionDetails) throw new Error(reply.exceptionDetails.exception.description);
     return reply.result.value;
@@ -101,11 +102,11 @@ async function openTab(send, address) {
 
   // With less motion, each arc is drawn whole at once.
   const features = [{ name: "prefers-reduced-motion", value: "reduce" }];
-  const screen = { width: 1300, height: 900, deviceScaleFactor: 1, mobile: false };
   await command("Emulation.setEmulatedMedia", { features });
-  await command("Emulation.setDeviceMetricsOverride", screen);
-  await command("Page.navigate", { url: address });
-  const resize = (width, height) => command("Emulation.setDeviceMetricsOverride", { ...screen, width, height });
+
+  function resize(width, height, mobile = false) {
+    return command("Emulation.setDeviceMetricsOverride", { width, height, deviceScaleFactor: 1, mobile });
+  }
 
   // The theme is "dark", "light", or null for ordinary colors.
   function setHighContrast(theme) {
@@ -114,11 +115,11 @@ async function openTab(send, address) {
   }
 
   // Opens an act with nothing saved. With touch, the window is a phone's, and can be zoomed.
-  async function openAct({ act, width, height, touch = false }) {
-    await command("Storage.clearDataForOrigin", { origin: new URL(address).origin, storageTypes: "all" });
-    await command("Emulation.setDeviceMetricsOverride", { ...screen, width, height, mobile: touch });
+  async function openAct({ act, width = 1300, height = 900, touch = false }) {
+    await command("Storage.clearDataForOrigin", { origin, storageTypes: "all" });
+    await resize(width, height, touch);
     await command("Emulation.setTouchEmulationEnabled", { enabled: touch, maxTouchPoints: 5 });
-    await command("Page.navigate", { url: new URL(`?act=${act}`, address).href });
+    await command("Page.navigate", { url: `${origin}/?act=${act}` });
     await waitFor("#hand-0");
 
     // Otherwise a swipe to the right could go back to the act before.
@@ -150,7 +151,8 @@ async function openTab(send, address) {
   return { run, waitFor, colorAt, picture, resize, setHighContrast, openAct, zoom, nextFrame, mouse, hover, fingers, click, tap };
 }
 
-export async function withPage(query, steps) {
+// Gives `steps` a blank tab in a new browser. They begin with `tab.openAct`.
+export async function withTab(steps) {
   const profile = mkdtempSync(join(tmpdir(), "juggling-"));
   const server = serveSite();
   await once(server, "listening");
@@ -164,7 +166,7 @@ export async function withPage(query, steps) {
   }, 120_000);
 
   try {
-    await steps(await openTab(send, `http://127.0.0.1:${server.address().port}/${query}`));
+    await steps(await openTab(send, `http://127.0.0.1:${server.address().port}`));
   } finally {
     await send("Browser.close");
     await closed;

@@ -3,50 +3,45 @@
 // on the part of the chart that shows. This draws presses, by mouse and by finger, and compares what
 // each did with what it should have.
 import assert from "node:assert/strict";
-import { withPage } from "./chromium.mjs";
+import { withTab } from "./chromium.mjs";
 import { between, oneOf } from "./draws.mjs";
+import { boxOf, find, findAll, marks, middleOf, press, setPencil } from "./in_page.mjs";
 
 // Clears the chart, scrolls it, and gives one of the circles that show whole.
 async function chooseCircle(isPencilOn, scrolled, which) {
-  const [chart, pencil] = [document.querySelector("#chart"), document.querySelector('[role="switch"]')];
-  document.querySelector('[aria-label="Start over"]').click();
-  if (pencil.checked !== isPencilOn) pencil.click();
+  await press('[aria-label="Start over"]');
+  await setPencil(isPencilOn);
+  const chart = find("#chart");
   chart.scrollLeft = scrolled * (chart.scrollWidth - chart.clientWidth);
   await new Promise(requestAnimationFrame);
 
-  const frame = chart.getBoundingClientRect();
-  const circles = [...document.querySelectorAll(".hand")]
-    .map(circle => [Number(circle.parentElement.dataset.hand), circle.getBoundingClientRect()])
+  const frame = boxOf("#chart");
+  const circles = findAll(".hand")
+    .map(circle => [Number(circle.parentElement.dataset.hand), boxOf(`#${circle.id}`)])
     .filter(([, box]) => box.left > frame.left + 48 && box.right < frame.right && box.bottom < innerHeight);
-  const [hand, box] = circles[Math.floor(which * circles.length)];
-  return { hand, x: box.x + box.width / 2, y: box.y + box.height / 2, chartLeft: frame.left, chartRight: frame.right };
+  const [hand] = circles[Math.floor(which * circles.length)];
+  return { hand, ...middleOf(`#hand-${hand}`), chartLeft: frame.left, chartRight: frame.right };
 }
 
 // The throw from a hand to the cell that's nearest a spot, if the chart shows there and has such a throw.
 function throwToward(from, spot) {
   const holds = box => box.left <= spot.x && spot.x < box.right && box.top <= spot.y && spot.y < box.bottom;
-  const isIn = selector => holds(document.querySelector(selector).getBoundingClientRect());
+  const isIn = selector => holds(boxOf(selector));
   const isInWindow = holds(new DOMRect(0, 0, innerWidth, innerHeight));
   if (!isInWindow || !isIn("#chart") || !isIn(".board") || isIn(".name-ida") || isIn(".name-otto")) return null;
 
-  const distances = [...document.querySelectorAll(".cell")]
-    .map(cell => cell.getBoundingClientRect())
-    .map(box => Math.hypot(box.x + box.width / 2 - spot.x, box.y + box.height / 2 - spot.y));
+  const distances = findAll(".cell")
+    .map(cell => middleOf(`#${cell.id}`))
+    .map(middle => Math.hypot(middle.x - spot.x, middle.y - spot.y));
   const to = distances.indexOf(Math.min(...distances));
   const height = Math.floor(to / 2) - Math.floor(from / 2);
   return height >= 1 && height <= 5 ? `${height}${to % 2 === from % 2 ? "" : "p"}` : null;
 }
 
-function marks() {
-  return [...document.querySelectorAll(".hand, .strikes s")]
-    .filter(mark => mark.textContent)
-    .map(mark => `${mark.closest(".cell").dataset.hand}: ${mark.matches("s") ? "not " : ""}${mark.textContent}`);
-}
-
-const picked = () => Number(document.querySelector('.cell:has([aria-current="true"])').dataset.hand);
+const picked = () => Number(find('.cell:has([aria-current="true"])').dataset.hand);
 
 // Most go to the right, where the throws are. The quarter pixel keeps them off the line between beats.
-function spotNear({ x, y }, distance) {
+function drawSpotAround({ x, y }, distance) {
   const angle = oneOf([0, between(-0.7, 0.7), between(-Math.PI, Math.PI)]);
   return { x: Math.round(x + distance * Math.cos(angle)) + 0.25, y: Math.round(y + distance * Math.sin(angle)) };
 }
@@ -66,18 +61,18 @@ const byFinger = tab => ({
 async function tryPress(tab, pointer) {
   const isPencilOn = oneOf([false, true]);
   const circle = await tab.run(chooseCircle, isPencilOn, between(0, 1), between(0, 1));
-  const start = spotNear(circle, oneOf([19, 19, between(0, 19)]));
+  const start = drawSpotAround(circle, oneOf([19, 19, between(0, 19)]));
   const end = oneOf([
-    spotNear(start, oneOf([6, 15, 16, 17])),
-    spotNear(start, between(0, 120)),
-    spotNear({ x: oneOf([circle.chartLeft + 25, circle.chartRight, circle.chartRight]), y: start.y }, between(0, 30)),
+    drawSpotAround(start, oneOf([6, 15, 16, 17])),
+    drawSpotAround(start, between(0, 120)),
+    drawSpotAround({ x: oneOf([circle.chartLeft + 25, circle.chartRight, circle.chartRight]), y: start.y }, between(0, 30)),
   ]);
 
   await pointer.down(start);
-  if (oneOf([false, true])) await pointer.move(spotNear(start, 50));
+  if (oneOf([false, true])) await pointer.move(drawSpotAround(start, 50));
 
   // The chart can be scrolled in mid-drag, which brings later beats under the jugglers' names.
-  if (end.x < circle.chartLeft + 60) await tab.run(by => document.querySelector("#chart").scrollBy(by, 0), Math.round(start.x));
+  if (end.x < circle.chartLeft + 60) await tab.run(by => find("#chart").scrollBy(by, 0), Math.round(start.x));
   await pointer.move(end);
   await tab.nextFrame();
   const isDrag = Math.hypot(end.x - start.x, end.y - start.y) >= 16;
@@ -92,7 +87,7 @@ async function tryPress(tab, pointer) {
 
 // The last of these windows cuts the chart off, in the middle of Otto's row.
 for (const [width, height, touch] of [[390, 800, true], [1060, 800, false], [1100, 440, false]]) {
-  await withPage("", async tab => {
+  await withTab(async tab => {
     await tab.openAct({ act: "circus-3", width, height, touch });
     for (let turn = 0; turn < 60; turn++) await tryPress(tab, touch ? byFinger(tab) : byMouse(tab));
   });

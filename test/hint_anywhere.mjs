@@ -2,8 +2,9 @@
 // Wherever Hint is pressed, it stays under that spot until the act is solved, and shows as much of each
 // hint as that allows. The act, the work on it, the scroll, the zoom and the spot are drawn at random.
 import assert from "node:assert/strict";
-import { withPage } from "./chromium.mjs";
+import { withTab } from "./chromium.mjs";
 import { between, oneOf } from "./draws.mjs";
+import { boxOf, find, findAll, hintNeedsList, isSolved, press, whereListShows } from "./in_page.mjs";
 
 // The chart is beside the clues, or stuck below them, or above them. In some the page begins with no
 // scroll bar, and in some it's shorter than the window.
@@ -15,34 +16,33 @@ const windows = [
 
 // Writes a few throws and strikes, right or wrong, and may leave Pencil on and a long list open.
 async function scribble(shares) {
-  const press = async selector => {
-    const buttons = [...document.querySelectorAll(selector)];
-    buttons[Math.floor(shares.pop() * buttons.length)]?.click();
-    await new Promise(resolve => setTimeout(resolve));
-  };
-
-  for (let turn = 0; turn < 3; turn++) {
-    if (shares.pop() < 0.5) await press('[role="switch"]');
-    await press(".hand");
-    await press(".number-row button:enabled");
+  async function pressOneOf(selector) {
+    const buttons = findAll(selector);
+    const chosen = buttons[Math.floor(shares.pop() * buttons.length)];
+    if (chosen) await press(chosen);
   }
 
-  if (shares.pop() < 0.7) await press(".opener");
+  for (let turn = 0; turn < 3; turn++) {
+    if (shares.pop() < 0.5) await pressOneOf('[role="switch"]');
+    await pressOneOf(".hand");
+    await pressOneOf(".number-row button:enabled");
+  }
+
+  if (shares.pop() < 0.7) await pressOneOf(".opener");
 }
 
 // Scrolls to one of the places where the button shows, and gives a spot in it, in the window's pixels.
 function chooseSpot(scrolled, across, down) {
-  const button = document.querySelector(".commentary button");
   const places = [];
   for (let top = 0; top < document.documentElement.scrollHeight; top += 10) {
     scrollTo(0, top);
-    const box = button.getBoundingClientRect();
+    const box = boxOf("#hint");
     if (box.top >= 0 && box.bottom <= innerHeight && places.at(-1) !== scrollY) places.push(scrollY);
   }
 
   scrollTo(0, places[Math.round(scrolled * (places.length - 1))]);
-  if (visualViewport.scale > 1) button.scrollIntoView({ block: "nearest", inline: "nearest" });
-  const box = button.getBoundingClientRect();
+  if (visualViewport.scale > 1) find("#hint").scrollIntoView({ block: "nearest", inline: "nearest" });
+  const box = boxOf("#hint");
   return {
     x: box.x + 3 + across * (box.width - 6) - visualViewport.offsetLeft,
     y: box.y + 3 + down * (box.height - 6) - visualViewport.offsetTop,
@@ -50,35 +50,27 @@ function chooseSpot(scrolled, across, down) {
 }
 
 function look(spot) {
-  const box = selector => document.querySelector(selector)?.getBoundingClientRect();
   const under = document.elementFromPoint(spot.x + visualViewport.offsetLeft, spot.y + visualViewport.offsetTop);
-  const [circle, chart] = [box(".hinted"), box("#chart")];
-
-  function listShows() {
-    const [list, desk] = [box("#routes"), box(".desk")];
-    const isClear = list.left >= desk.right || list.bottom <= desk.top || list.top >= desk.bottom;
-    return isClear && list.top >= 0 && list.bottom <= innerHeight;
-  }
+  const [circle, chart] = [find(".hinted") && boxOf(".hinted"), boxOf("#chart")];
 
   // Tries the page's other scrolls, for one that shows the list and has the button where it is.
   function listCouldShow() {
-    const [scrolled, buttonTop] = [scrollY, box(".commentary button").top];
+    const [scrolled, buttonTop] = [scrollY, boxOf("#hint").top];
     let couldShow = false;
     for (let top = 0; top < document.documentElement.scrollHeight; top += 10) {
       scrollTo(0, top);
-      couldShow ||= box(".commentary button").top === buttonTop && listShows();
+      couldShow ||= boxOf("#hint").top === buttonTop && whereListShows() !== null;
     }
 
     scrollTo(0, scrolled);
     return couldShow;
   }
 
-  const needsList = document.querySelector(".remark").textContent.startsWith("Try each route");
   return {
-    isSolved: !!document.querySelector(".triumph-remark"),
-    pressed: under?.closest(".commentary button")?.textContent,
-    hidesCircle: !!circle && (circle.left < box(".names").right || circle.right > chart.right),
-    hidesList: needsList && !listShows() && listCouldShow(),
+    isSolved: isSolved(),
+    pressed: under?.closest("#hint")?.textContent,
+    hidesCircle: !!circle && (circle.left < boxOf(".names").right || circle.right > chart.right),
+    hidesList: hintNeedsList() && !whereListShows() && listCouldShow(),
   };
 }
 
@@ -102,7 +94,7 @@ async function play(tab, drawn) {
   const spot = await tab.run(chooseSpot, ...drawn.place);
   await tab.nextFrame();
 
-  const press = drawn.touch ? tab.tap : tab.click;
+  const pressAt = drawn.touch ? tab.tap : tab.click;
   for (let presses = 0; ; presses++) {
     const seen = await tab.run(look, spot);
     if (seen.isSolved) break;
@@ -110,17 +102,17 @@ async function play(tab, drawn) {
     assert.ok(!seen.hidesCircle, `${name}: press ${presses} left its circle out of sight`);
     assert.ok(!seen.hidesList, `${name}: press ${presses} had room to show its list`);
     assert.ok(presses < 50, `${name}: the hints go on for ever`);
-    await press(spot);
+    await pressAt(spot);
   }
 
   // The button has gone, and a press too many mustn't spoil the chart.
-  await press(spot);
-  assert.ok((await tab.run(look, spot)).isSolved, `${name}: one more press undid the win`);
+  await pressAt(spot);
+  assert.ok(await tab.run(isSolved), `${name}: one more press undid the win`);
 }
 
 // Most of the time goes in waiting for frames, so three browsers share the cases.
 const cases = windows.flatMap(size => [drawCase(size, false), drawCase(size, true)]);
-const playSome = () => withPage("", async tab => {
+const playSome = () => withTab(async tab => {
   while (cases.length > 0) await play(tab, cases.shift());
 });
 

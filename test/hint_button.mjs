@@ -1,83 +1,80 @@
 #!/usr/bin/env node
 // Pressing Hint again and again, without moving, solves the act.
 import assert from "node:assert/strict";
-import { withPage } from "./chromium.mjs";
+import { withTab } from "./chromium.mjs";
+import { find, findAll, hintNeedsList, isSolved, marks, middleOf, setPencil, whereListShows } from "./in_page.mjs";
 
 // Brings the button into view, and gives its middle.
-function middleOfButton() {
-  const button = document.querySelector(".commentary button");
-  button.scrollIntoView({ block: "nearest" });
-  const box = button.getBoundingClientRect();
-  return { x: box.x + box.width / 2, y: box.y + box.height / 2 };
+function reachForHint() {
+  find("#hint").scrollIntoView({ block: "nearest" });
+  return middleOf("#hint");
 }
 
-const throwsWritten = () => [...document.querySelectorAll(".hand")].filter(hand => hand.textContent).length;
-const isSolved = () => !!document.querySelector(".triumph-remark");
+const listedRoutes = () => findAll("#routes button").map(route => route.textContent);
 
-function listAboveChart() {
-  const list = document.querySelector("#routes").getBoundingClientRect();
-  const isClear = list.top >= 0 && list.bottom <= document.querySelector(".desk").getBoundingClientRect().top;
-  return isClear ? [...document.querySelectorAll("#routes button")].map(route => route.textContent) : [];
-}
-
-await withPage("", async tab => {
-  // The ticket's case 1.
+await withTab(async tab => {
+  // In a small laptop's window, a hint that scrolled the page would put Start over under the mouse.
   await tab.openAct({ act: "hall-1", width: 1366, height: 625 });
-  const spot = await tab.run(middleOfButton);
+  const spot = await tab.run(reachForHint);
   for (let press = 1; press <= 26; press++) {
     await tab.click(spot);
-    assert.equal(await tab.run(throwsWritten), Math.floor(press / 2), `after click ${press}`);
+    assert.equal((await tab.run(marks)).length, Math.floor(press / 2), `after click ${press}`);
   }
 
   assert.ok(await tab.run(isSolved));
 });
 
-await withPage("", async tab => {
-  // Case 2.
+await withTab(async tab => {
+  // The clues are below the chart on the first of these phones, and above it on the second.
   for (const [width, height] of [[375, 553], [390, 800]]) {
     await tab.openAct({ act: "circus-3", width, height, touch: true });
-    const spot = await tab.run(middleOfButton);
+    const spot = await tab.run(reachForHint);
     for (let press = 1; press <= 32; press++) {
       await tab.tap(spot);
-      assert.equal(await tab.run(throwsWritten), Math.floor(press / 2), `after tap ${press} at ${width}`);
-      if (press === 1 && height === 800) assert.deepEqual(await tab.run(listAboveChart), ["5p"]);
+      assert.equal((await tab.run(marks)).length, Math.floor(press / 2), `after tap ${press} at ${width}`);
+      if (press === 1 && height === 800) {
+        assert.equal(await tab.run(whereListShows), "above");
+        assert.deepEqual(await tab.run(listedRoutes), ["5p"]);
+      }
     }
 
     assert.ok(await tab.run(isSolved));
   }
 });
 
-await withPage("", async tab => {
+await withTab(async tab => {
   // At the end of a page that's this short, each list that opens or shrinks pushes the chart about.
   await tab.openAct({ act: "hall-1", width: 1100, height: 420 });
   await tab.run(() => scrollTo(0, document.documentElement.scrollHeight));
-  const spot = await tab.run(middleOfButton);
+  const spot = await tab.run(reachForHint);
   for (let press = 1; press < 26; press++) {
     await tab.click(spot);
-    const { y } = await tab.run(middleOfButton);
+    const { y } = await tab.run(reachForHint);
     assert.ok(Math.abs(y - spot.y) < 1, `click ${press} moved the button by ${y - spot.y}`);
   }
 });
 
-await withPage("", async tab => {
+await withTab(async tab => {
   // This page has no scroll bar of its own until a list opens.
   await tab.openAct({ act: "fair-1", width: 1280, height: 800 });
-  const spot = await tab.run(middleOfButton);
+  const spot = await tab.run(reachForHint);
   while (!(await tab.run(isSolved))) {
-    assert.deepEqual(await tab.run(middleOfButton), spot);
+    assert.deepEqual(await tab.run(reachForHint), spot);
     await tab.click(spot);
   }
 });
 
-await withPage("", async tab => {
+await withTab(async tab => {
   // The chart is at its tallest with Pencil on, and a hint of four lines.
   await tab.openAct({ act: "circus-2", width: 320, height: 640 });
-  await tab.run(() => document.querySelector('[role="switch"]').click());
+  await tab.run(setPencil, true);
   await tab.nextFrame();
-  const spot = await tab.run(middleOfButton);
+  const spot = await tab.run(reachForHint);
   while (!(await tab.run(isSolved))) {
     await tab.click(spot);
-    const remark = await tab.run(() => document.querySelector(".remark").textContent);
-    if (remark.startsWith("Try each route")) assert.notDeepEqual(await tab.run(listAboveChart), [], remark);
+    if (await tab.run(hintNeedsList)) {
+      assert.equal(await tab.run(whereListShows), "above");
+      assert.notDeepEqual(await tab.run(listedRoutes), []);
+    }
   }
 });

@@ -2,40 +2,34 @@
 // A collision highlights both throws, and a strike is crossed out. The page tests see only class
 // names, so this reads pixels. It plays the first act, whose chart is drawn in site/src/player.tests.
 import assert from "node:assert/strict";
-import { withPage } from "./chromium.mjs";
+import { withTab } from "./chromium.mjs";
+import { boxOf, find, middleOf, press, setPencil } from "./in_page.mjs";
 
 // No prop's color passes for this, not even the boot's brown or the cake's pink.
 const isRed = ({ red, green, blue }) => red > 170 && green < 70 && blue < 70;
 
 // This is inside the circle's border, and beside its number.
 function spotInCircle(selector) {
-  const box = document.querySelector(selector).getBoundingClientRect();
+  const box = boxOf(selector);
   return { x: box.x + box.width * 0.5, y: box.y + box.height * 0.85 };
 }
 
 function spotOnLine(selector) {
-  const line = document.querySelector(selector);
+  const line = find(selector);
   const point = line.getPointAtLength(line.getTotalLength() * 0.5);
   const { x, y } = point.matrixTransform(line.getScreenCTM());
   return { x, y };
 }
 
-function spotNear(selector, right, down) {
-  const box = document.querySelector(selector).getBoundingClientRect();
-  return { x: box.x + box.width / 2 + right, y: box.y + box.height / 2 + down };
-}
-
-await withPage("?act=street-1", async tab => {
-  const click = selector => tab.run(wanted => document.querySelector(wanted).click(), selector);
-
+await withTab(async tab => {
   async function select(hand) {
-    await click(`#hand-${hand}`);
+    await tab.run(press, `#hand-${hand}`);
     await tab.waitFor(`#hand-${hand}[aria-current="true"]`);
   }
 
   async function put(hand, button) {
     await select(hand);
-    await click(`[aria-label="${button}"]`);
+    await tab.run(press, `[aria-label="${button}"]`);
     await tab.waitFor(`[aria-label="${button}"][aria-pressed="true"]`);
   }
 
@@ -53,7 +47,7 @@ await withPage("?act=street-1", async tab => {
     return parts;
   }
 
-  await tab.waitFor("#hand-0");
+  await tab.openAct({ act: "street-1" });
   await put(5, "Pass 1");
   await put(0, "Throw 2");
   assert.deepEqual(await redParts([0, 5]), []);
@@ -73,14 +67,15 @@ await withPage("?act=street-1", async tab => {
 
   // A lone struck 2 has a bold stroke well out on each side of it, and a written 2 has none.
   await put(6, "Throw 2");
-  await click('[role="switch"]');
+  await tab.run(setPencil, true);
   await put(3, "Strike out throw 2");
   await select(0);
   for (const width of [390, 1280]) {
     await tab.resize(width, 800);
     for (const [hand, isStruck] of [[3, true], [6, false]]) {
       for (const side of [-1, 1]) {
-        const { green } = await tab.colorAt(await tab.run(spotNear, `#hand-${hand}`, 9 * side, 7.5 * side));
+        const { x, y } = await tab.run(middleOf, `#hand-${hand}`);
+        const { green } = await tab.colorAt({ x: x + 9 * side, y: y + 7.5 * side });
         assert.ok(isStruck ? green < 130 : green > 230, `hand ${hand} at width ${width} has green ${green}`);
       }
     }

@@ -2,21 +2,22 @@
 // Writing a throw with a long list of routes open causes no pause that a player would notice. A page
 // test's clock is simulated, so this times the built site.
 import assert from "node:assert/strict";
-import { withPage } from "./chromium.mjs";
+import { withTab } from "./chromium.mjs";
+import { find, findAll, press } from "./in_page.mjs";
 
 const noticeableMilliseconds = 100;
 
 // Clicks the buttons by turns, and times each until the new count of routes has been laid out.
 function timeClicks(selectors, rounds) {
   const times = selectors.map(() => []);
-  const count = () => document.querySelector("#routes p").textContent;
+  const count = () => find("#routes p").textContent;
   (async () => {
     for (let round = 0; round < rounds; round++) {
       for (const [at, selector] of selectors.entries()) {
         await new Promise(requestAnimationFrame);
         const before = count();
         const start = performance.now();
-        document.querySelector(selector).click();
+        find(selector).click();
         while (count() === before) await new Promise(resolve => setTimeout(resolve));
         document.body.getBoundingClientRect();
         times[at].push(performance.now() - start);
@@ -29,14 +30,14 @@ function timeClicks(selectors, rounds) {
 
 // No prop in any act has more routes than the ball in circus-1288.
 for (const [act, prop, count] of [["circus-3", "club", "2,974"], ["circus-1288", "ball", "14,616"]]) {
-  await withPage(`?act=${act}`, async tab => {
-    await tab.waitFor("#hand-0");
-    await tab.run(name => document.querySelector(`[aria-label="Routes for the ${name}"]`).click(), prop);
+  await withTab(async tab => {
+    await tab.openAct({ act });
+    await tab.run(press, `[aria-label="Routes for the ${prop}"]`);
     await tab.waitFor("#routes");
-    assert.ok((await tab.run(() => document.querySelector("#routes p").textContent)).startsWith(count));
+    assert.ok((await tab.run(() => find("#routes p").textContent)).startsWith(count));
 
     // A throw in the last circle rules out few routes, and erasing it brings them all back.
-    await tab.run(() => [...document.querySelectorAll(".hand")].at(-1).click());
+    await tab.run(() => press(findAll(".hand").at(-1)));
     const buttons = ['[aria-label="Throw 1"]', '[aria-label="Erase"]'];
     await tab.run(timeClicks, buttons, 15);
     await tab.waitFor("[data-times]");

@@ -1,20 +1,16 @@
 #!/usr/bin/env node
 // A pinch on the chart zooms the page, and changes no throw or note.
 import assert from "node:assert/strict";
-import { withPage } from "./chromium.mjs";
+import { withTab } from "./chromium.mjs";
 import { between, oneOf } from "./draws.mjs";
+import { find, marks, middleOf, setPencil } from "./in_page.mjs";
 
 const phone = { act: "circus-3", width: 390, height: 800, touch: true };
 
-function middleOf(selector) {
-  const box = document.querySelector(selector).getBoundingClientRect();
-  return { x: box.x + box.width / 2, y: box.y + box.height / 2 };
-}
-
 const moved = (finger, right, down) => ({ ...finger, x: finger.x + right, y: finger.y + down });
 
-// The ticket's case 6.
-await withPage("", async tab => {
+// Two fingers spread, one from a circle that has a throw and one from bare chart.
+await withTab(async tab => {
   for (const isCircleFirst of [true, false]) {
     await tab.openAct(phone);
     await tab.tap(await tab.run(middleOf, "#hand-2"));
@@ -29,13 +25,12 @@ await withPage("", async tab => {
 
     await tab.fingers("touchEnd", []);
     await tab.nextFrame();
-    const outcome = await tab.run(() => [document.querySelector("#hand-2").textContent, visualViewport.scale > 1.1]);
+    const outcome = await tab.run(() => [find("#hand-2").textContent, visualViewport.scale > 1.1]);
     assert.deepEqual(outcome, ["4p", true], `with the circle ${isCircleFirst ? "first" : "second"}: ${outcome}`);
   }
 });
 
-const marks = () => [...document.querySelectorAll(".hand, .strikes s")].map(mark => mark.textContent).join("");
-const isDragging = () => !!document.querySelector(".sketch, .thread");
+const isDragging = () => !!find(".sketch, .thread");
 
 // Fingers land, move and lift in a drawn order, with never a moment when all are up. The second lands
 // early or in mid-drag, on a circle or anywhere else, and others may follow after one has lifted.
@@ -76,7 +71,7 @@ async function tryFingers(tab) {
   }
 
   await tab.nextFrame();
-  assert.equal(await tab.run(marks), "", steps.join(", "));
+  assert.deepEqual(await tab.run(marks), [], steps.join(", "));
 }
 
 // In mid-scroll Chromium can deliver a move late, which brings back a finger that has lifted. It then
@@ -93,10 +88,11 @@ async function liftStrayFingers(tab) {
   }
 }
 
-await withPage("", async tab => {
+await withTab(async tab => {
   for (let turn = 0; turn < 30; turn++) {
     await tab.openAct(phone);
-    if (turn % 2 === 1) await tab.run(() => document.querySelector('[role="switch"]').click());
+    const isPencilOn = turn % 2 === 1;
+    await tab.run(setPencil, isPencilOn);
     await tab.run(watchForStrayFingers);
     await tab.nextFrame();
     await tryFingers(tab);
@@ -104,13 +100,13 @@ await withPage("", async tab => {
     // Once they've all lifted, one finger can drag again.
     await tab.zoom(1);
     await liftStrayFingers(tab);
-    await tab.run(() => document.querySelector("#chart").scrollTo(0, 0));
+    await tab.run(() => find("#chart").scrollTo(0, 0));
     await tab.nextFrame();
     const finger = await tab.run(middleOf, "#hand-0");
     await tab.fingers("touchStart", [finger]);
     await tab.fingers("touchMove", [moved(finger, 100, 0)]);
     await tab.fingers("touchEnd", []);
     await tab.nextFrame();
-    assert.equal(await tab.run(marks), "2", `the drag after turn ${turn}`);
+    assert.deepEqual(await tab.run(marks), [isPencilOn ? "0: not 2" : "0: 2"], `the drag after turn ${turn}`);
   }
 });

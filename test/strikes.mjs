@@ -1,18 +1,12 @@
 #!/usr/bin/env node
 // In any colors, a strike has a line across it and can still be read, and a written throw has no line.
 import assert from "node:assert/strict";
-import { withPage } from "./chromium.mjs";
+import { withTab } from "./chromium.mjs";
 import { between } from "./draws.mjs";
-
-async function press(...selectors) {
-  for (const selector of selectors) {
-    document.querySelector(selector).click();
-    await new Promise(resolve => setTimeout(resolve));
-  }
-}
+import { boxOf, middleOf, press, setPencil } from "./in_page.mjs";
 
 function areaOf(hand) {
-  const box = document.querySelector(`#cell-${hand}`).getBoundingClientRect();
+  const box = boxOf(`#cell-${hand}`);
   return { x: Math.round(box.x + scrollX) - 5, y: Math.round(box.y + scrollY) - 5, width: 52, height: 52 };
 }
 
@@ -66,11 +60,12 @@ async function looksOf(tab, hand) {
 const strikeButton = name => `[aria-label="Strike out ${name.endsWith("p") ? "pass" : "throw"} ${name[0]}"]`;
 const crossed = names => names.map(name => `${name} crossed`);
 
-// The ticket's case 8.
-await withPage("", async tab => {
+// In high contrast, a struck 2p mustn't pass for a written one.
+await withTab(async tab => {
   for (const width of [390, 1280]) {
     await tab.openAct({ act: "circus-3", width, height: 800 });
-    await tab.run(press, "#hand-1", '[aria-label="Pass 2"]', '[role="switch"]');
+    await tab.run(press, "#hand-1", '[aria-label="Pass 2"]');
+    await tab.run(setPencil, true);
     await tab.run(press, "#hand-0", ...["1", "2", "3"].map(strikeButton), "#hand-2", strikeButton("2p"));
     for (const theme of ["dark", "light"]) {
       await tab.setHighContrast(theme);
@@ -85,9 +80,9 @@ await withPage("", async tab => {
 });
 
 // Strikes are drawn smaller as they get more, so this adds all ten, in a drawn order.
-await withPage("", async tab => {
+await withTab(async tab => {
   await tab.openAct({ act: "circus-3", width: 390, height: 800 });
-  await tab.run(press, '[role="switch"]');
+  await tab.run(setPencil, true);
   const throws = ["1", "2", "3", "4", "5", "1p", "2p", "3p", "4p", "5p"];
   const unstruck = [...throws];
   while (unstruck.length > 0) {
@@ -98,8 +93,7 @@ await withPage("", async tab => {
       await tab.setHighContrast(theme);
       for (const state of ["picked", "not picked", "under the mouse"]) {
         await tab.run(press, state === "picked" ? "#hand-3" : "#hand-0");
-        const { x, y } = await tab.run(() => document.querySelector("#hand-3").getBoundingClientRect().toJSON());
-        await tab.hover(state === "under the mouse" ? { x: x + 21, y: y + 21 } : { x: 0, y: 0 });
+        await tab.hover(state === "under the mouse" ? await tab.run(middleOf, "#hand-3") : { x: 0, y: 0 });
         const looks = await looksOf(tab, 3);
         assert.deepEqual(looks, crossed(struck), `${theme ?? "ordinary"}, ${state}: ${looks}`);
       }
