@@ -7,7 +7,6 @@ import { createServer } from "node:http";
 import { tmpdir } from "node:os";
 import { extname, join } from "node:path";
 import { setTimeout as sleep } from "node:timers/promises";
-import { inflateSync } from "node:zlib";
 import * as inPage from "./in_page.mjs";
 
 const contentTypes = { ".html": "text/html", ".js": "text/javascript", ".svg": "image/svg+xml" };
@@ -55,18 +54,6 @@ function connect(chromium) {
   };
 }
 
-// A PNG's first pixel comes just after its row's filter byte, and no filter changes it.
-function firstPixel(png) {
-  const parts = [];
-  for (let at = 8; at < png.length; at += 12 + png.readUInt32BE(at)) {
-    const chunk = png.subarray(at + 8, at + 8 + png.readUInt32BE(at));
-    if (png.toString("ascii", at + 4, at + 8) === "IDAT") parts.push(chunk);
-  }
-
-  const [, red, green, blue] = inflateSync(Buffer.concat(parts));
-  return { red, green, blue };
-}
-
 async function openTab(send, origin) {
   const { targetId } = await send("Target.createTarget", { url: "about:blank" });
   const { sessionId } = await send("Target.attachToTarget", { targetId, flatten: true });
@@ -86,18 +73,13 @@ async function openTab(send, origin) {
 
   const waitFor = selector => waitUntil(wanted => !!document.querySelector(wanted), selector);
 
-  async function colorAt({ x, y }) {
+  // A PNG of an area of the window, in base 64, for pictures.mjs to read.
+  async function screenshot(area, scale) {
     // A button fades to its new color.
     await waitUntil(() => document.getAnimations().length === 0);
-    const clip = { x: Math.floor(x), y: Math.floor(y), width: 1, height: 1, scale: 1 };
-    const { data } = await command("Page.captureScreenshot", { clip });
-    return firstPixel(Buffer.from(data, "base64"));
-  }
-
-  // A PNG of part of the page, in base 64, with three dots each way to a pixel.
-  async function picture({ x, y, width, height }) {
-    await waitUntil(() => document.getAnimations().length === 0);
-    return (await command("Page.captureScreenshot", { clip: { x, y, width, height, scale: 3 } })).data;
+    const [left, top] = await run(() => [scrollX, scrollY]);
+    const clip = { ...area, x: area.x + left, y: area.y + top, scale };
+    return (await command("Page.captureScreenshot", { clip })).data;
   }
 
   // With less motion, each arc is drawn whole at once.
@@ -148,7 +130,7 @@ async function openTab(send, origin) {
     await nextFrame();
   }
 
-  return { run, waitFor, colorAt, picture, resize, setHighContrast, openAct, zoom, nextFrame, mouse, hover, fingers, click, tap };
+  return { run, waitFor, screenshot, resize, setHighContrast, openAct, zoom, nextFrame, mouse, hover, fingers, click, tap };
 }
 
 // Gives `steps` a blank tab in a new browser. They begin with `tab.openAct`.

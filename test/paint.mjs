@@ -1,9 +1,10 @@
 #!/usr/bin/env node
-// A collision highlights both throws, and a strike is crossed out. The page tests see only class
-// names, so this reads pixels. It plays the first act, whose chart is drawn in site/src/player.tests.
+// A collision highlights both throws. The page tests see only class names, so this reads pixels. It plays
+// the first act, whose chart is drawn in site/src/player.tests.
 import assert from "node:assert/strict";
 import { withTab } from "./chromium.mjs";
-import { boxOf, find, middleOf, press, setPencil } from "./in_page.mjs";
+import { boxOf, find, press } from "./in_page.mjs";
+import { takePicture } from "./pictures.mjs";
 
 // No prop's color passes for this, not even the boot's brown or the cake's pink.
 const isRed = ({ red, green, blue }) => red > 170 && green < 70 && blue < 70;
@@ -33,7 +34,11 @@ await withTab(async tab => {
     await tab.waitFor(`[aria-label="${button}"][aria-pressed="true"]`);
   }
 
-  const showsRed = async (spot, selector) => isRed(await tab.colorAt(await tab.run(spot, selector)));
+  async function showsRed(findSpot, selector) {
+    const spot = await tab.run(findSpot, selector);
+    const picture = await takePicture(tab, { x: Math.floor(spot.x), y: Math.floor(spot.y), width: 1, height: 1 });
+    return isRed(picture.colorAt(spot));
+  }
 
   // Of the throws from these hands, says which circles and arcs are red, and whether the toss is.
   async function redParts(hands) {
@@ -64,20 +69,4 @@ await withTab(async tab => {
 
   await put(1, "Throw 1");
   assert.deepEqual(await redParts([0, 1, 5]), []);
-
-  // A lone struck 2 has a bold stroke well out on each side of it, and a written 2 has none.
-  await put(6, "Throw 2");
-  await tab.run(setPencil, true);
-  await put(3, "Strike out throw 2");
-  await select(0);
-  for (const width of [390, 1280]) {
-    await tab.resize(width, 800);
-    for (const [hand, isStruck] of [[3, true], [6, false]]) {
-      for (const side of [-1, 1]) {
-        const { x, y } = await tab.run(middleOf, `#hand-${hand}`);
-        const { green } = await tab.colorAt({ x: x + 9 * side, y: y + 7.5 * side });
-        assert.ok(isStruck ? green < 130 : green > 230, `hand ${hand} at width ${width} has green ${green}`);
-      }
-    }
-  }
 });

@@ -3,62 +3,78 @@
 import assert from "node:assert/strict";
 import { withTab } from "./chromium.mjs";
 import { between } from "./draws.mjs";
-import { boxOf, middleOf, press, setPencil } from "./in_page.mjs";
+import { boxOf, findAll, middleOf, press, setPencil } from "./in_page.mjs";
+import { takePicture } from "./pictures.mjs";
 
-function areaOf(hand) {
-  const box = boxOf(`#cell-${hand}`);
-  return { x: Math.round(box.x + scrollX) - 5, y: Math.round(box.y + scrollY) - 5, width: 52, height: 52 };
+const dotsToAPixel = 3;
+
+// It takes in a little more than the circle, since strikes may spill over.
+async function pictureOfCell(tab, hand, scale) {
+  const { x, y } = await tab.run(boxOf, `#cell-${hand}`);
+  return takePicture(tab, { x: Math.round(x) - 5, y: Math.round(y) - 5, width: 52, height: 52 }, scale);
 }
 
-// Says how each number in a circle looks in a picture of it. It runs in the page, which can decode a PNG.
-async function describe(hand, area, png) {
-  const image = await createImageBitmap(new Blob([Uint8Array.from(atob(png), letter => letter.charCodeAt(0))]));
-  const pen = new OffscreenCanvas(image.width, image.height).getContext("2d");
-  pen.drawImage(image, 0, 0);
-  const dots = pen.getImageData(0, 0, image.width, image.height).data;
-  const scale = image.width / area.width;
+const numbersAt = selector => findAll(selector).map(number => ({ text: number.textContent, box: number.getBoundingClientRect().toJSON() }));
+const steps = (from, to) => Array.from({ length: Math.floor((to - from) * dotsToAPixel) }, (_, at) => from + at / dotsToAPixel);
+const spotsIn = box => steps(box.left, box.right).flatMap(x => steps(box.top, box.bottom).map(y => ({ x, y })));
 
-  function luminance([x, y]) {
-    const at = 4 * (Math.floor((y + scrollY - area.y) * scale) * image.width + Math.floor((x + scrollX - area.x) * scale));
-    const [red, green, blue] = [...dots.slice(at, at + 3)].map(level => (level / 255) ** 2.2);
-    return 0.2126 * red + 0.7152 * green + 0.0722 * blue;
-  }
+function luminance({ red, green, blue }) {
+  const linear = level => (level / 255) ** 2.2;
+  return 0.2126 * linear(red) + 0.7152 * linear(green) + 0.0722 * linear(blue);
+}
 
-  const steps = (from, to) => Array.from({ length: Math.floor((to - from) * scale) }, (_, at) => from + at / scale);
-  const spotsIn = box => steps(box.left, box.right).flatMap(x => steps(box.top, box.bottom).map(y => [x, y]));
+// Says how each number in a circle looks in a picture of it.
+async function looksOf(tab, hand) {
+  const picture = await pictureOfCell(tab, hand, dotsToAPixel);
+  const [circle] = await tab.run(numbersAt, `#hand-${hand}`);
+  const strikes = await tab.run(numbersAt, `#cell-${hand} .strikes s`);
+  const shadeAt = spot => luminance(picture.colorAt(spot));
 
   // The circle's own color is the commonest in it.
-  const circle = document.querySelector(`#hand-${hand}`);
-  const shades = Map.groupBy(spotsIn(circle.getBoundingClientRect()), luminance);
+  const shades = Map.groupBy(spotsIn(circle.box), shadeAt);
   const [fill] = [...shades].reduce((most, shade) => (shade[1].length > most[1].length ? shade : most));
-  const contrast = spot => (Math.max(luminance(spot), fill) + 0.05) / (Math.min(luminance(spot), fill) + 0.05);
+  const contrast = spot => (Math.max(shadeAt(spot), fill) + 0.05) / (Math.min(shadeAt(spot), fill) + 0.05);
 
-  const strikes = [...document.querySelectorAll(`#cell-${hand} .strikes s`)];
-  return (strikes.length > 0 ? strikes : [circle]).map(number => {
-    const box = number.getBoundingClientRect();
+  return (strikes.length > 0 ? strikes : [circle]).map(({ text, box }) => {
     const [across, down] = [Math.cos(0.7), Math.sin(0.7)];
-    const along = distance => [box.x + box.width / 2 + distance * across, box.y + box.height / 2 + distance * down];
+    const along = distance => ({ x: box.x + box.width / 2 + distance * across, y: box.y + box.height / 2 + distance * down });
 
     // A lone number is as large as a written one, so its line has to run well past it too.
     const reach = strikes.length > 1 ? Math.min((box.width / 2 - 1) / across, (box.height / 2 - 2) / down) : 14;
     const line = steps(-reach, reach).map(along);
     const hasLine = line.every(spot => contrast(spot) >= 2.5);
-    if (number === circle) return `${number.textContent} ${line.slice(0, 3).some(spot => contrast(spot) > 1.2) ? "marked" : "clean"}`;
+    if (strikes.length === 0) return `${text} ${line.slice(0, 3).some(spot => contrast(spot) > 1.2) ? "marked" : "clean"}`;
 
     // Too little ink is a faint number, and too much is a patch over it. The line is too pale to count.
     const spots = spotsIn(box);
     const ink = spots.filter(spot => contrast(spot) >= 7).length / spots.length;
-    return `${number.textContent} ${hasLine ? "crossed" : "uncrossed"}${ink > 0.08 && ink < 0.45 ? "" : ", illegible"}`;
+    return `${text} ${hasLine ? "crossed" : "uncrossed"}${ink > 0.08 && ink < 0.45 ? "" : ", illegible"}`;
   });
-}
-
-async function looksOf(tab, hand) {
-  const area = await tab.run(areaOf, hand);
-  return tab.run(describe, hand, area, await tab.picture(area));
 }
 
 const strikeButton = name => `[aria-label="Strike out ${name.endsWith("p") ? "pass" : "throw"} ${name[0]}"]`;
 const crossed = names => names.map(name => `${name} crossed`);
+
+// A lone struck 2 has a stroke that's bold enough to darken a whole pixel, well out on each side of it, and
+// a written 2 has none.
+await withTab(async tab => {
+  await tab.openAct({ act: "street-1" });
+  await tab.run(press, "#hand-0", '[aria-label="Throw 2"]', "#hand-1", '[aria-label="Throw 1"]');
+  await tab.run(press, "#hand-5", '[aria-label="Pass 1"]', "#hand-6", '[aria-label="Throw 2"]');
+  await tab.run(setPencil, true);
+  await tab.run(press, "#hand-3", strikeButton("2"), "#hand-0");
+  for (const width of [390, 1280]) {
+    await tab.resize(width, 800);
+    for (const [hand, isStruck] of [[3, true], [6, false]]) {
+      const picture = await pictureOfCell(tab, hand, 1);
+      const { x, y } = await tab.run(middleOf, `#hand-${hand}`);
+      for (const side of [-1, 1]) {
+        const { green } = picture.colorAt({ x: x + 9 * side, y: y + 7.5 * side });
+        assert.ok(isStruck ? green < 130 : green > 230, `hand ${hand} at width ${width} has green ${green}`);
+      }
+    }
+  }
+});
 
 // In high contrast, a struck 2p mustn't pass for a written one.
 await withTab(async tab => {
