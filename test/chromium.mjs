@@ -85,6 +85,7 @@ async function openTab(send, origin) {
   // With less motion, each arc is drawn whole at once.
   const features = [{ name: "prefers-reduced-motion", value: "reduce" }];
   await command("Emulation.setEmulatedMedia", { features });
+  const allowMotion = () => command("Emulation.setEmulatedMedia", { features: [] });
 
   function resize(width, height, mobile = false) {
     return command("Emulation.setDeviceMetricsOverride", { width, height, deviceScaleFactor: 1, mobile });
@@ -112,7 +113,7 @@ async function openTab(send, origin) {
 
   const zoom = pageScaleFactor => command("Emulation.setPageScaleFactor", { pageScaleFactor });
   const nextFrame = () => run(() => new Promise(resolve => requestAnimationFrame(() => setTimeout(resolve))));
-  const mouse = (type, spot) => command("Input.dispatchMouseEvent", { type, ...spot, button: "left", clickCount: 1 });
+  const mouse = (type, spot, button = "left") => command("Input.dispatchMouseEvent", { type, ...spot, button, clickCount: 1 });
   const hover = spot => command("Input.dispatchMouseEvent", { type: "mouseMoved", ...spot });
   const fingers = (type, touchPoints) => command("Input.dispatchTouchEvent", { type, touchPoints });
 
@@ -130,7 +131,7 @@ async function openTab(send, origin) {
     await nextFrame();
   }
 
-  return { run, waitFor, screenshot, resize, setHighContrast, openAct, zoom, nextFrame, mouse, hover, fingers, click, tap };
+  return { run, waitFor, screenshot, resize, allowMotion, setHighContrast, openAct, zoom, nextFrame, mouse, hover, fingers, click, tap };
 }
 
 // Gives `steps` a blank tab in a new browser. They begin with `tab.openAct`.

@@ -46,10 +46,10 @@ function drawSpotAround({ x, y }, distance) {
   return { x: Math.round(x + distance * Math.cos(angle)) + 0.25, y: Math.round(y + distance * Math.sin(angle)) };
 }
 
-const byMouse = tab => ({
-  down: spot => tab.mouse("mousePressed", spot),
-  move: spot => tab.mouse("mouseMoved", spot),
-  up: spot => tab.mouse("mouseReleased", spot),
+const byMouse = (tab, button) => ({
+  down: spot => tab.mouse("mousePressed", spot, button),
+  move: spot => tab.mouse("mouseMoved", spot, button),
+  up: spot => tab.mouse("mouseReleased", spot, button),
 });
 
 const byFinger = tab => ({
@@ -92,3 +92,17 @@ for (const [width, height, touch] of [[390, 800, true], [1060, 800, false], [110
     for (let turn = 0; turn < 60; turn++) await tryPress(tab, touch ? byFinger(tab) : byMouse(tab));
   });
 }
+
+// Only the mouse's left button drags.
+await withTab(async tab => {
+  await tab.openAct({ act: "street-1", width: 1280, height: 800 });
+  const [start, end] = [await tab.run(middleOf, "#hand-0"), await tab.run(middleOf, "#hand-3")];
+  for (const [button, written] of [["middle", []], ["right", []], ["left", ["0: 1p"]]]) {
+    const mouse = byMouse(tab, button);
+    await mouse.down(start);
+    await mouse.move(end);
+    await mouse.up(end);
+    await tab.nextFrame();
+    assert.deepEqual(await tab.run(marks), written, `with the ${button} button`);
+  }
+});

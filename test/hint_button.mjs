@@ -1,8 +1,9 @@
 #!/usr/bin/env node
 // Pressing Hint again and again, without moving, solves the act.
 import assert from "node:assert/strict";
+import { setTimeout as sleep } from "node:timers/promises";
 import { withTab } from "./chromium.mjs";
-import { find, findAll, hintNeedsList, isSolved, marks, middleOf, setPencil, whereListShows } from "./in_page.mjs";
+import { boxOf, find, findAll, hintNeedsList, isSolved, marks, middleOf, setPencil, whereListShows } from "./in_page.mjs";
 
 // Brings the button into view, and gives its middle.
 function reachForHint() {
@@ -77,4 +78,21 @@ await withTab(async tab => {
       assert.notDeepEqual(await tab.run(listedRoutes), []);
     }
   }
+});
+
+await withTab(async tab => {
+  // Once the act is solved there's no button to hold still, and the page scrolls back to the show.
+  await tab.allowMotion();
+  await tab.openAct({ act: "street-1", width: 390, height: 800, touch: true });
+  const spot = await tab.run(reachForHint);
+  for (let press = 1; press <= 12; press++) {
+    await tab.tap(spot);
+    await sleep(1000);
+    if (press === 11) assert.ok((await tab.run(boxOf, "#stage")).top < 0, "the hints left the stage in view");
+  }
+
+  const stage = await tab.run(boxOf, "#stage");
+  assert.ok(await tab.run(isSolved));
+  assert.ok(stage.top >= 0 && stage.bottom <= 800, `the stage is from ${stage.top} to ${stage.bottom}`);
+  assert.equal(await tab.run(() => find(".play").textContent), "Stop");
 });
