@@ -138,10 +138,6 @@ pub fn Act.makes_sense(self) -> Bool {
 // Every throw that the act allows, from the lowest to the highest.
 pub fn Act.throws(self) -> List<Throw> {
   claim every throw: Throw { result.has(throw) == (throw.height <= @highest) }
-  claim every later in 0..result.size {
-    every earlier in 0..later { result[earlier] != result[later] }
-  }
-
   claim are_rising(result)
 
   var throws = List<Throw>()
