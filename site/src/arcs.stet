@@ -1,4 +1,5 @@
-// The lines on the chart: an arc for each throw, and a dotted one for each spectator's toss.
+// The lines on the chart: an arc for each throw, a dotted one for each spectator's toss, the route
+// that's picked from a list, and the sketch of a throw that's being dragged or hovered over.
 import ./act { Entrance, Flight }
 import ./chart
 import ./game
@@ -17,7 +18,7 @@ pub view Arcs() {
     }
     for entrance in @tosses key entrance.hand { <Toss entrance={entrance}/> }
     for flight in chart.written_flights(game.throws) key flight { <Arc flight={flight}/> }
-    <SketchedRoute/>
+    <PickedRoute/>
     <Sketch/>
   </svg>
   for entrance in @tosses key entrance.hand {
@@ -37,10 +38,10 @@ view Sketch() {
   }
 }
 
-view SketchedRoute() {
+view PickedRoute() {
   prop = route_picker.open_prop else return
 
-  for flight in route_picker.sketched key flight {
+  for flight in route_picker.picked key flight {
     <path class="route" stroke={prop.color} d={layout.arc(game.act, flight).svg()}/>
   }
 }

@@ -1,17 +1,17 @@
-// Sounds the notes of a performance, for those who turn it on.
+// Plays the sounds of a performance, for those who turn it on.
 import browser
 import storage
-import ./music { Note, Voice }
+import ./music { Sound, Voice }
 
 live wants_sound = storage.slot("sound", false)
 pub live is_on = @wants_sound.value
 
-// A browser allows sound only after a click or a key press, so this is made for the first note.
+// A browser allows audio only after a click or a key press, so this is made for the first sound.
 var audio: AudioContext? = none
 
 pub fn toggle() {
   @wants_sound.set(not @is_on)
-  sound(Note { time: 0.0, pitch: 12, voice: :pluck })
+  play(Sound { time: 0.0, pitch: 12, voice: :pluck })
 }
 
 // How loud a voice starts, and how many seconds it takes to die away.
@@ -22,16 +22,16 @@ table envelope(voice: Voice) -> (F64, F64) {
   :thud  => (0.1, 0.25)
 }
 
-pub fn sound(note: Note) {
+pub fn play(sound: Sound) {
   if not @is_on { return }
   if @audio is none and window.supports("AudioContext") { @audio = AudioContext() }
   context = @audio else return
-  (loudness, seconds) = envelope(note.voice)
+  (loudness, seconds) = envelope(sound.voice)
   now = context.current_time
   tone = OscillatorNode(
     context,
-    frequency: note.hertz(),
-    type: if note.voice is :horn | :thud { :sawtooth } else { :triangle },
+    frequency: sound.hertz(),
+    type: if sound.voice is :horn | :thud { :sawtooth } else { :triangle },
   )
   volume = GainNode(context)
   volume.gain.set_value_at_time(loudness, now)

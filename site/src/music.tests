@@ -4,14 +4,14 @@ import ./journeys
 
 fn played(throws: Chart, voice: Voice, is_solved: Bool = false) -> List<(F64, Int)> {
   score = Score { act: small_act(), journeys: journeys.all(small_act(), throws) }
-  notes_for(score, is_solved)
-    .filter(note => note.voice == voice)
-    .map(note => (note.time, note.pitch))
+  sounds_for(score, is_solved)
+    .filter(sound => sound.voice == voice)
+    .map(sound => (sound.time, sound.pitch))
 }
 
-test "each throw is a note on its beat, and Ida's are an octave above Otto's" {
+test "each throw makes a sound on its beat, and Ida's are an octave above Otto's" {
   expect played(written("3 . . . . .", "1 . . . . ."), :pluck) == [(0.0, 19), (0.0, 0)]
-  expect played(small_chart(), :pluck).map(note => note.0) == [0.0, 1.0, 3.0, 0.0, 2.0, 2.0]
+  expect played(small_chart(), :pluck).map(sound => sound.0) == [0.0, 1.0, 3.0, 0.0, 2.0, 2.0]
 }
 
 test "there's a thud for each prop that's lost, and a fanfare only for a solved act" {

@@ -6,9 +6,7 @@ import ./deduction { is_open_route }
 import ./options { Options, has_no_repeats, is_route, offers }
 import ./pencil { Work, is_wrong }
 import ./puzzle { Puzzle }
-import ./routes { flights_after, visits }
-
-pub type Route = List<Flight>
+import ./routes { Route, flights_after, visits }
 
 // What it means for a route to fit.
 pub spec fn fits(puzzle: Puzzle, work: Work, entrance: Entrance, route: [Flight]) -> Bool {

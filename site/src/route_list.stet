@@ -22,7 +22,7 @@ pub view RouteList(prop: Prop) {
     </p>
     <div class="choices">
       for route in route_picker.listed key route {
-        <button aria-pressed={route_picker.sketched == route} on.click={route_picker.pick(route)}>
+        <button aria-pressed={route_picker.picked == route} on.click={route_picker.pick(route)}>
           {wording.route_name(route)}
         </button>
       }

@@ -10,7 +10,7 @@ const clubs_routes: List<Text> = [
   "1 1p 1 1", "1 1p 1 2", "1 1p 2", "1 2p 1", "1 2p 2", "2p 1 1", "2p 1 2", "2p 2",
 ]
 
-test "each prop lists its routes, and picking one sketches it and writes nothing" {
+test "each prop lists its routes, and picking one draws it and writes nothing" {
   tab = open_tab("/")
   expect tab.count(css(".routes")) == 0
   expect routes_of(tab, "teapot") == ["1p 1", "1p 1p", "1p 2"]
@@ -79,7 +79,7 @@ test "a long list counts every route, and shows the first 30" {
   expect listed[0] == "1p 1 2p 1p 1 1 1 1 1" and listed[29] == "1p 1 2p 1p 1 1 2 3p"
 }
 
-test "a sketched route goes when it's picked again, stops fitting, or its list or act goes" {
+test "a picked route goes when it's picked again, stops fitting, or its list or act goes" {
   tab = open_tab("/?act=street-2")
   tab.click("Programme")
   tab.click("Street Corner act 1, new")
@@ -104,7 +104,7 @@ test "a sketched route goes when it's picked again, stops fitting, or its list o
   expect tab.count(css(".routes, .route")) == 0
 }
 
-test "a win rubs out the sketch, and the notes that it hides rule out no route" {
+test "a win rubs out the picked route, and the notes that it hides rule out no route" {
   tab = open_tab("/")
   _ = routes_of(tab, "teapot")
   tab.click("1p 2")

@@ -1,13 +1,14 @@
-// The list of routes that's open, and the one that's picked from it to be sketched.
+// The list of routes that's open, and the one that's picked from it to be drawn on the chart.
 import ./game
 import ./props { Prop }
-import ./route_finder { Route, routes_for }
+import ./route_finder { routes_for }
+import ./routes { Route }
 
 const most_listed = 30
 
 // This is the original prop, so that the list stays with its spectator through a swap.
 var opened: Prop? = none
-var picked: Route? = none
+var last_picked: Route? = none
 
 pub live open_prop: Prop? = @opened.map(original => game.swaps.stand_in(original))
 live entrance = game.act.entrances().first_where(entrance => entrance.prop == @open_prop)
@@ -22,7 +23,7 @@ pub live count = @fitting.size
 pub live listed: List<Route> = @fitting[..min(@count, most_listed)]
 
 // A route that has left the list leaves the chart too.
-pub live sketched: Route = if @picked is some(route) and @listed.has(route) { route } else { [] }
+pub live picked: Route = if @last_picked is some(route) and @listed.has(route) { route } else { [] }
 
 task close_list {
   restart on game.bill
@@ -33,11 +34,11 @@ task close_list {
 task forget_pick {
   restart on game.is_solved
 
-  @picked = none
+  @last_picked = none
 }
 
 pub fn open(prop: Prop) {
-  if @open_prop != prop { @picked = none }
+  if @open_prop != prop { @last_picked = none }
   @opened = game.swaps.original(prop)
 }
 
@@ -45,7 +46,7 @@ pub fn show_list() { Window.scroll_into_view("route-count") }
 
 fn close() {
   @opened = none
-  @picked = none
+  @last_picked = none
 }
 
 pub fn toggle(prop: Prop) {
@@ -56,12 +57,12 @@ pub fn toggle(prop: Prop) {
 
 // Picking it again rubs it out. A long chart scrolls to show as much of it as it can.
 pub fn pick(route: Route) {
-  if @picked == route {
-    @picked = none
+  if @last_picked == route {
+    @last_picked = none
     return
   }
 
-  @picked = route
+  @last_picked = route
   Window.scroll_into_view("cell-{route[route.size - 1].landing()}")
   Window.scroll_into_view("cell-{route[0].from}")
 }

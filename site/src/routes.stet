@@ -2,6 +2,9 @@
 import ./act { Act, Flight, Hand, beat_of, is_well_formed }
 import ./chart { Chart, completes, flight_from, is_juggleable, lands_in }
 
+// The throws that carry one object, in order of time.
+pub type Route = List<Flight>
+
 pub spec fn flights_after(chart: Chart, hand: Hand) -> [Flight] {
   decreases max(0, chart.size - hand)
 
@@ -10,7 +13,7 @@ pub spec fn flights_after(chart: Chart, hand: Hand) -> [Flight] {
 }
 
 // The throws that carry an object on from this hand, as far as they've been written.
-pub fn follow(chart: Chart, start: Hand) -> List<Flight> {
+pub fn follow(chart: Chart, start: Hand) -> Route {
   claim result == flights_after(chart, start)
   claim every hand: Hand {
     visits(chart, start, hand) == (hand == start or result.any(flight => flight.landing() == hand))

@@ -19,7 +19,7 @@ pub action play() {
   restart if running
 
   Window.scroll_into_view("stage")
-  notes = music.notes_for(@score, game.is_solved)
+  sounds = music.sounds_for(@score, game.is_solved)
   var beats = curtain_up
   @clock = beats
   var last_frame = await Window.next_frame()
@@ -29,8 +29,8 @@ pub action play() {
 
     // A hidden tab gets no frames, and shouldn't miss the act.
     later = beats + (now - last_frame).clamp(0.0, 100.0) / milliseconds_a_beat
-    for note in notes {
-      if beats <= note.time < later { band.sound(note) }
+    for sound in sounds {
+      if beats <= sound.time < later { band.play(sound) }
     }
 
     beats = later

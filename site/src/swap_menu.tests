@@ -168,7 +168,7 @@ test "a saved lineup that repeats a prop, or has a juggler's, is ignored, and th
   }
 }
 
-test "a hint, its list and a sketched route stay with their spectator, even in a trade" {
+test "a hint, its list and a picked route stay with their spectator, even in a trade" {
   tab = open_tab("/?act=circus-3")
   tab.click("Hint")
   tab.click("5p")
