@@ -4,10 +4,11 @@ import widgets/tooltips
 import ./band
 import ./board { Board }
 import ./clue_list { ClueList }
+import ./commentary_line { CommentaryLine }
 import ./game
 import ./help { Help, Rules }
 import ./keys
-import ./pad { Commentary, Pad }
+import ./pad { Pad }
 import ./programme { Programme }
 import ./stage { Stage }
 
@@ -21,7 +22,7 @@ view Page() {
     <main>
       <Stage/>
       <section class="paper desk" id="desk" aria-label="Chart">
-        <Board key={game.bill}/><Commentary/><Pad/>
+        <Board key={game.bill}/><CommentaryLine/><Pad/>
       </section>
       <section class="paper playbill" aria-label="Clues">
         <ActTitle/>

@@ -1,7 +1,8 @@
-// The line under the chart, which says what's wrong, or else what the selected throw does.
+// What the line under the chart says.
 import ./act { Act, Flight, Hand, beat_of, juggler_of }
 import ./chart { Chart, fate }
 import ./deduction { is_solution }
+import ./hints { Hint }
 import ./journeys
 import ./puzzle { Puzzle }
 import ./wording { place, throw_name }
@@ -10,7 +11,28 @@ pub type Tone = plain | hint | trouble | triumph
 
 pub data Remark { tone: Tone, text: Text }
 
-pub fn remark(puzzle: Puzzle, throws: Chart, selected: Hand) -> Remark {
+// A hint comes first, then a win or a warning, and then the pencil's tip.
+pub fn what_to_say(
+  puzzle: Puzzle,
+  throws: Chart,
+  selected: Hand,
+  hint: Hint?,
+  is_pencil_on: Bool,
+) -> Remark {
+  // Only a hint can take the place of a cheer or a warning.
+  claim if hint is none { result.tone == remark(puzzle, throws, selected).tone }
+
+  if hint is some(given) { return Remark { tone: :hint, text: given.nudge(puzzle.act) } }
+  on_throws = remark(puzzle, throws, selected)
+  if is_pencil_on and on_throws.tone == :plain {
+    return Remark { tone: :plain, text: pencil_tip(puzzle.act, throws, selected) }
+  }
+
+  on_throws
+}
+
+// What's wrong with the throws, or else what the selected one does.
+fn remark(puzzle: Puzzle, throws: Chart, selected: Hand) -> Remark {
   claim (result.tone == :triumph) == is_solution(puzzle.act, puzzle.clues, throws)
 
   // It warns of any throw that goes wrong, and never while every throw is right.
@@ -89,7 +111,7 @@ fn description(act: Act, throws: Chart, hand: Hand) -> Text {
 }
 
 // What the pencil can do in this hand.
-pub fn pencil_tip(act: Act, throws: Chart, hand: Hand) -> Text {
+fn pencil_tip(act: Act, throws: Chart, hand: Hand) -> Text {
   choices = match (act.must_throw(hand) and throws[hand] is none, act.must_catch(hand)) {
     (true, true) => "Strike out a throw, or pencil in a prop."
     (true, false) => "Strike out a throw."

@@ -1,28 +1,3 @@
-.commentary {
-  --least-height: 42px;
-  display: flex;
-  align-items: center;
-  gap: 10px;
-  min-height: var(--least-height);
-  padding: 3px 14px;
-  border-block: 1px solid var(--rule);
-  background: var(--paper-shade);
-}
-
-/* The button is pressed again and again, so neither its label nor the remark may move it. It keeps to
-   the edge that stays still when the remark takes another line. */
-.hint-slot { flex: none; align-self: start; display: flex; align-items: center; min-height: calc(var(--least-height) - 8px) }
-.hint-slot button { width: 7em; padding-inline: 0; background: #fffdf6; box-shadow: 0 0 0 1px #0002 }
-
-@media (max-width: 1050px) and (min-height: 640px) {
-  .hint-slot { align-self: end }
-}
-
-.remark { flex: 1; margin: 0; line-height: 1.3 }
-.hint-remark { background: #d8e8f8; color: #153f6e; font-weight: 600 }
-.trouble-remark { background: #fcdcd4; color: #8f1420; font-weight: 600 }
-.triumph-remark { background: #dcedc4; color: #25500f; font-weight: 600 }
-
 .pad { display: flex; flex-wrap: wrap; align-items: center; justify-content: space-between; gap: 8px 16px; padding: 10px 14px }
 .numbers { display: flex; flex-wrap: wrap; gap: 6px 16px }
 .number-row { display: flex; align-items: center; gap: 4px }
@@ -72,7 +47,6 @@
 .pencil-switch { display: flex; align-items: center; gap: 6px; margin-right: 6px; font-size: 0.9rem; font-weight: 600; cursor: pointer }
 
 @media (max-width: 860px) {
-  .commentary { --least-height: 54px; padding-inline: 10px; font-size: 0.82rem }
   .pad { flex-wrap: nowrap; gap: 4px; padding: 8px }
   .numbers { flex-flow: column nowrap; min-width: 0 }
   .number-row button { flex: 0 1 40px; min-width: 0 }

@@ -2,48 +2,11 @@
 import icons { Icon }
 import ./act { Flight, Throw }
 import ./billing
-import ./commentary
 import ./game
 import ./progress
-import ./prompter
 import ./prop_art { PropIcon }
 import ./sketch
 import ./wording
-
-pub view Commentary() {
-  live on_throws = commentary.remark(game.puzzle, game.throws, game.selected)
-  live remark = if prompter.hint is some(hint) {
-    commentary.Remark { tone: :hint, text: hint.nudge(game.act) }
-  } else if game.is_pencil_on and @on_throws.tone == :plain {
-    commentary.Remark {
-      tone: :plain,
-      text: commentary.pencil_tip(game.act, game.throws, game.selected),
-    }
-  } else {
-    @on_throws
-  }
-
-  <div class="commentary {@remark.tone.name}-remark">
-    <p class="remark" role="status">{@remark.text}</p>
-    if not game.is_solved { <div class="hint-slot"><HintButton/></div> }
-  </div>
-}
-
-// Enter and Space make a click with a count of 0.
-view HintButton() {
-  <button
-    id="hint"
-    class="small"
-    on.click={if event.click_count == 0 { prompter.ask() } else { prompter.ask_in_place("hint") }}
-  >
-    <Icon name={icons.lightbulb}/>
-    match prompter.hint {
-      none => "Hint"
-      some(:mistake(_) | :wrong_note(_)) => "Erase it"
-      some(:forced(_)) => "Show me"
-    }
-  </button>
-}
 
 pub view Pad() {
   if game.is_pencil_on and not game.is_solved { <PropRow/> }
