@@ -8,6 +8,7 @@ import ./layout
 import ./prop_art { PropIcon }
 import ./route_picker
 import ./sketch
+import ./worksheet
 
 pub view Arcs() {
   live tosses = game.act.entrances().filter(entrance => entrance.is_tossed)
@@ -17,7 +18,7 @@ pub view Arcs() {
       <path class="beat" d="M {layout.x_at(game.act, F64(beat))} 0 V 100"/>
     }
     for entrance in @tosses key entrance.hand { <Toss entrance={entrance}/> }
-    for flight in chart.written_flights(game.throws) key flight { <Arc flight={flight}/> }
+    for flight in chart.written_flights(worksheet.throws) key flight { <Arc flight={flight}/> }
     <PickedRoute/>
     <Sketch/>
   </svg>
@@ -49,7 +50,7 @@ view PickedRoute() {
 view Toss(entrance: Entrance) {
   <path
     class="toss"
-    class.collides={chart.is_fed(game.throws, entrance.hand)}
+    class.collides={chart.is_fed(worksheet.throws, entrance.hand)}
     data-to={entrance.hand}
     stroke={entrance.prop.color}
     d={layout.toss(game.act, entrance.hand).svg()}
@@ -58,10 +59,10 @@ view Toss(entrance: Entrance) {
 
 // An arc takes its prop's color once the throws before it show which prop that is.
 view Arc(flight: Flight) {
-  live prop = journeys.prop_in(game.all_journeys, flight.from)
+  live prop = journeys.prop_in(worksheet.all_journeys, flight.from)
 
   <path
-    class="arc {chart.fate(game.act, game.throws, flight).name}"
+    class="arc {chart.fate(game.act, worksheet.throws, flight).name}"
     data-from={flight.from}
     stroke={@prop?.color else "#a2937f"}
     d={layout.arc(game.act, flight).svg()}

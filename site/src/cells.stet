@@ -1,6 +1,7 @@
 // One cell of the chart, which is one juggler's hand on one beat.
 import ./act { Hand, juggler_of }
 import ./chart
+import ./cursor
 import ./game
 import ./journeys
 import ./layout
@@ -9,12 +10,13 @@ import ./prop_art { PropIcon }
 import ./props { Prop }
 import ./sketch
 import ./wording
+import ./worksheet
 
 pub view Cell(hand: Hand) {
   live center = layout.center(game.act, hand)
-  live prop = journeys.prop_in(game.all_journeys, hand)
-  live is_waiting = game.act.must_catch(hand) and not chart.is_fed(game.throws, hand)
-  live is_crowded = chart.is_crowded(game.act, game.throws, hand)
+  live prop = journeys.prop_in(worksheet.all_journeys, hand)
+  live is_waiting = game.act.must_catch(hand) and not chart.is_fed(worksheet.throws, hand)
+  live is_crowded = chart.is_crowded(game.act, worksheet.throws, hand)
 
   <div
     class="cell"
@@ -35,7 +37,7 @@ pub view Cell(hand: Hand) {
     } else {
       <span class="rest" role="img" aria-label="{wording.place(hand)} rests">"rest"</span>
     }
-    if game.shown.pencilled_in(hand) is some(pencilled) {
+    if worksheet.shown_with_stand_ins.pencilled_in(hand) is some(pencilled) {
       <span class="pencilled {juggler_of(hand).name}">
         <PropIcon prop={pencilled} is_pencilled={true}/>
       </span>
@@ -44,10 +46,10 @@ pub view Cell(hand: Hand) {
 }
 
 view ThrowingHand(hand: Hand, prop: Prop?) {
-  live flight = chart.flight_from(game.throws, hand)
+  live flight = chart.flight_from(worksheet.throws, hand)
   live written = @flight.map(flight => wording.notation(flight.throw))
-  live fate = @flight.map(flight => chart.fate(game.act, game.throws, flight))
-  live strikes = game.shown.strikes_in(game.act, hand).map(wording.notation)
+  live fate = @flight.map(flight => chart.fate(game.act, worksheet.throws, flight))
+  live strikes = worksheet.shown_with_stand_ins.strikes_in(game.act, hand).map(wording.notation)
 
   <HandButton
     hand={hand}
@@ -73,7 +75,7 @@ view ThrowingHand(hand: Hand, prop: Prop?) {
 view KeepingHand(hand: Hand, prop: Prop?) {
   live label = "{wording.place(hand)} holds {wording.thing(prop)}{notes_in(hand)}"
 
-  if game.can_select(hand) {
+  if cursor.can_select(hand) {
     <HandButton hand={hand} class="plain keeper" aria-label={@label}>
       if prop is some(known) { <PropIcon prop={known}/> }
     </HandButton>
@@ -87,10 +89,10 @@ view KeepingHand(hand: Hand, prop: Prop?) {
 view HandButton(hand: Hand, children: view(), ...button) {
   <button
     id="hand-{hand}"
-    aria-current={hand == game.selected and not game.is_solved}
-    tabindex={if hand == game.selected { 0 } else { -1 }}
-    on.focus={game.select(hand)}
-    on.click={game.select(hand)}
+    aria-current={hand == cursor.selected and not worksheet.is_solved}
+    tabindex={if hand == cursor.selected { 0 } else { -1 }}
+    on.focus={cursor.select(hand)}
+    on.click={cursor.select(hand)}
     ...
   >
     children()
@@ -99,9 +101,12 @@ view HandButton(hand: Hand, children: view(), ...button) {
 
 // The end of a hand's name, such as ", 2 and 1p struck out, the hat pencilled in".
 fn notes_in(hand: Hand) -> Text {
-  strikes = game.shown.strikes_in(game.act, hand).map(wording.notation)
+  strikes = worksheet.shown_with_stand_ins.strikes_in(game.act, hand).map(wording.notation)
   var words = ""
   if not strikes.is_empty() { words.add(", {wording.listed(strikes)} struck out") }
-  if game.shown.pencilled_in(hand) is some(prop) { words.add(", the {prop.name} pencilled in") }
+  if worksheet.shown_with_stand_ins.pencilled_in(hand) is some(prop) {
+    words.add(", the {prop.name} pencilled in")
+  }
+
   words
 }

@@ -2,6 +2,7 @@
 import icons { Icon }
 import ./act { Entrance }
 import ./clues { Clue, Standing }
+import ./cursor
 import ./game
 import ./journeys { Journey }
 import ./prop_art { PropIcon }
@@ -10,10 +11,13 @@ import ./route_picker
 import ./swap_menu { SwapMenu }
 import ./ticks
 import ./wording
+import ./worksheet
 
 pub view ClueList() {
   <div class="props">
-    for journey in game.all_journeys key journey.entrance.hand { <PropClues journey={journey}/> }
+    for journey in worksheet.all_journeys key journey.entrance.hand {
+      <PropClues journey={journey}/>
+    }
   </div>
 }
 
@@ -21,7 +25,7 @@ view PropClues(journey: Journey) {
   live prop = journey.entrance.prop
   live about_it = game.puzzle.clues.filter(clue => clue.prop == @prop)
   live is_in_hand =
-    not game.is_solved and journeys.prop_in(game.all_journeys, game.selected) == @prop
+    not worksheet.is_solved and journeys.prop_in(worksheet.all_journeys, cursor.selected) == @prop
 
   <article class.in-hand={@is_in_hand} style.--prop={@prop.color}>
     <span class="portrait"><PropIcon prop={@prop}/></span>

@@ -1,11 +1,14 @@
 // The keyboard.
 import widgets/shortcuts { Command }
 import ./act { Height, Throw }
+import ./cursor
+import ./edits
 import ./game
 import ./layout { Direction }
 import ./prompter
 import ./show
 import ./sketch
+import ./worksheet
 
 pub type Action =
   | write(Height)
@@ -55,16 +58,35 @@ pub fn press(event: KeyEvent) {
   // A key that's held down may walk on, but mustn't ask for hint after hint, or flick to and fro.
   if event.repeat and chosen is not (:move(_) | :follow | :undo | :redo) { return }
   match chosen {
-    :write(height) => game.enter_selected(Throw { height })
-    :toggle_pass => game.toggle_pass()
-    :toggle_pencil => game.switch_pencil(not game.is_pencil_on, moves_focus: true)
-    :pencil_next_prop => game.pencil_next_prop()
-    :erase => game.erase()
-    :move(direction) => game.move(direction)
-    :follow => game.follow()
+    :write(height) => edits.enter_selected(Throw { height })
+    :toggle_pass => toggle_pass()
+    :toggle_pencil => cursor.switch_pencil(not cursor.is_pencil_on, moves_focus: true)
+    :pencil_next_prop => pencil_next_prop()
+    :erase => edits.erase()
+    :move(direction) => cursor.move(direction)
+    :follow => cursor.follow_throw()
     :hint => prompter.ask(moves_focus: true)
     :play => show.toggle()
-    :undo => game.undo_step()
-    :redo => game.redo_step()
+    :undo => edits.undo()
+    :redo => edits.redo()
   }
+}
+
+// With the pencil, "3" and then "p" has the same effect as "3p" on the pad, whatever was struck.
+fn toggle_pass() {
+  if cursor.is_pencil_on {
+    edits.flip_last_strike()
+  } else if cursor.selected_throw is some(throw) {
+    edits.enter_selected(throw.flipped())
+  }
+}
+
+// Goes through the props in the order that they're listed, and after the last comes none.
+fn pencil_next_prop() {
+  if not cursor.is_pencil_on { return }
+  listed = game.act.entrances().map(entrance => entrance.prop)
+  current =
+    worksheet.with_stand_ins.pencilled_in(cursor.selected) else return edits.pencil_in(listed[0])
+  at = listed.find(current) else panic("a pencilled prop is in the act")
+  edits.pencil_in(listed.get(at + 1) else current)
 }

@@ -2,16 +2,20 @@
 import icons { Icon }
 import ./act { Flight, Throw }
 import ./billing
+import ./cursor
+import ./edits
 import ./game
+import ./history
 import ./progress
 import ./prop_art { PropIcon }
 import ./sketch
 import ./wording
+import ./worksheet
 
 pub view Pad() {
-  if game.is_pencil_on and not game.is_solved { <PropRow/> }
-  <div class="pad" class.pencilling={game.is_pencil_on}>
-    if game.is_solved {
+  if cursor.is_pencil_on and not worksheet.is_solved { <PropRow/> }
+  <div class="pad" class.pencilling={cursor.is_pencil_on}>
+    if worksheet.is_solved {
       <CurtainCall/>
     } else {
       <div class="numbers">
@@ -43,9 +47,9 @@ view NumberRow(label: Str, is_pass: Bool) {
 }
 
 view NumberButton(name: Str, throw: Throw) {
-  live flight = Flight { from: game.selected, throw }
-  live is_struck = game.work.is_struck(@flight)
-  live label: Text = if game.is_pencil_on {
+  live flight = Flight { from: cursor.selected, throw }
+  live is_struck = worksheet.with_stand_ins.is_struck(@flight)
+  live label: Text = if cursor.is_pencil_on {
     "Strike out {name.lower_ascii()}"
   } else if @is_struck {
     "{name}, struck out"
@@ -56,10 +60,10 @@ view NumberButton(name: Str, throw: Throw) {
   <button
     class.struck={@is_struck}
     aria-label={@label}
-    aria-pressed={if game.is_pencil_on { @is_struck } else { game.selected_throw == throw }}
-    disabled={not game.can_enter(@flight)}
+    aria-pressed={if cursor.is_pencil_on { @is_struck } else { cursor.selected_throw == throw }}
+    disabled={not edits.can_enter(@flight)}
     on.click={
-      game.enter(@flight)
+      edits.enter(@flight)
       sketch.hover(none)
     }
     on.pointerenter={if not event.touch { sketch.hover(throw) }}
@@ -76,9 +80,9 @@ view PropRow() {
       prop = entrance.prop
       <button
         aria-label="Pencil in the {prop.name}"
-        aria-pressed={game.work.pencilled_in(game.selected) == prop}
-        disabled={not game.work.can_take(game.act, :holds(game.selected, prop))}
-        on.click={game.pencil_in(prop)}
+        aria-pressed={worksheet.with_stand_ins.pencilled_in(cursor.selected) == prop}
+        disabled={not worksheet.with_stand_ins.can_take(game.act, :holds(cursor.selected, prop))}
+        on.click={edits.pencil_in(prop)}
       >
         <PropIcon prop={prop}/>
       </button>
@@ -92,21 +96,21 @@ view Tools() {
       <input
         type="checkbox"
         role="switch"
-        checked={game.is_pencil_on}
-        on.change={game.switch_pencil(checked)}
+        checked={cursor.is_pencil_on}
+        on.change={cursor.switch_pencil(checked)}
       />
       "Pencil"
     </label>
-    <Tool label="Erase" disabled={not game.can_erase} on.click={game.erase()}>
+    <Tool label="Erase" disabled={not edits.can_erase} on.click={edits.erase()}>
       <Icon name={icons.eraser}/>
     </Tool>
-    <Tool label="Undo" disabled={not game.can_undo} on.click={game.undo_step()}>
+    <Tool label="Undo" disabled={not history.can_undo} on.click={edits.undo()}>
       <Icon name={icons.undo_2}/>
     </Tool>
-    <Tool label="Redo" disabled={not game.can_redo} on.click={game.redo_step()}>
+    <Tool label="Redo" disabled={not history.can_redo} on.click={edits.redo()}>
       <Icon name={icons.redo_2}/>
     </Tool>
-    <Tool label="Start over" disabled={game.is_blank} on.click={game.start_over()}>
+    <Tool label="Start over" disabled={worksheet.is_blank} on.click={edits.start_over()}>
       <Icon name={icons.trash_2}/>
     </Tool>
   </div>

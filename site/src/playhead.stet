@@ -5,12 +5,13 @@ import ./geometry { Point }
 import ./journeys { Journey }
 import ./layout
 import ./prop_art { PropIcon }
+import ./worksheet
 
 pub view Playhead(time: F64) {
   live across = layout.x_at(game.act, time)
 
   if 0.0 <= @across <= 100.0 { <div class="playhead" style.left="{@across}%"></div> }
-  for journey in game.all_journeys key journey.entrance.prop {
+  for journey in worksheet.all_journeys key journey.entrance.prop {
     place = rider_at(journey, time) else continue
     <span class="rider" style.left="{place.x}%" style.top="{place.y}%">
       <PropIcon prop={journey.entrance.prop}/>

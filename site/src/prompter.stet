@@ -1,9 +1,12 @@
 // The hint that's showing. Asking once gives a nudge, and asking again carries it out.
 import ./act { Hand }
+import ./cursor
+import ./edits
 import ./game
 import ./hints { Hint }
 import ./route_picker
 import ./steady
+import ./worksheet
 
 // It's kept with the original prop, so that it follows a swap.
 var given: Hint? = none
@@ -11,7 +14,7 @@ var given: Hint? = none
 pub live hint: Hint? = @given?.renamed(note => note.with_stand_in(game.swaps))
 
 task forget_hint {
-  restart on game.bill, game.saved_work
+  restart on game.bill, worksheet.with_originals
 
   @given = none
 }
@@ -20,7 +23,7 @@ task forget_hint {
 pub fn ask(moves_focus: Bool = false) {
   sight = advance() else return
   if sight.has_list { route_picker.show_list() }
-  game.go_to(sight.hand, moves_focus: moves_focus)
+  cursor.go_to(sight.hand, moves_focus: moves_focus)
 }
 
 // For a click or a tap. The next may come at the same spot, so the button has to stay where it is,
@@ -30,7 +33,7 @@ pub action ask_in_place(button: Text) {
 
   await steady.keep_in_place(button, () => {
     sight = advance() else return
-    game.select(sight.hand)
+    cursor.select(sight.hand)
     await next_draw()
     steady.show_cell(sight.hand)
     if sight.has_list { steady.show_list() }
@@ -43,11 +46,12 @@ data Sight { hand: Hand, has_list: Bool = false }
 fn advance() -> Sight? {
   if @hint is some(hint) {
     hand = if hint is :forced(step) { step.flight.from } else { hint.hand() }
-    game.change(hint.carried_out(game.work))
+    edits.change_unless_solved(hint.carried_out(worksheet.with_stand_ins))
     return Sight { hand }
   }
 
-  @given = hints.hint_for(game.puzzle, game.work)?.renamed(note => note.with_original(game.swaps))
+  @given = hints.hint_for(game.puzzle, worksheet.with_stand_ins)
+    ?.renamed(note => note.with_original(game.swaps))
   new_hint = try @hint
   prop = new_hint.prop(game.act) else return Sight { hand: new_hint.hand() }
   route_picker.open(prop)

@@ -3,6 +3,7 @@ import ./game
 import ./props { Prop }
 import ./route_finder { routes_for }
 import ./routes { Route }
+import ./worksheet
 
 const most_listed = 30
 
@@ -14,7 +15,7 @@ pub live open_prop: Prop? = @opened.map(original => game.swaps.stand_in(original
 live entrance = game.act.entrances().first_where(entrance => entrance.prop == @open_prop)
 
 live fitting: List<Route> = if @entrance is some(entrance) {
-  routes_for(game.puzzle, game.shown, entrance)
+  routes_for(game.puzzle, worksheet.shown_with_stand_ins, entrance)
 } else {
   []
 }
@@ -32,7 +33,7 @@ task close_list {
 }
 
 task forget_pick {
-  restart on game.is_solved
+  restart on worksheet.is_solved
 
   @last_picked = none
 }

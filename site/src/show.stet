@@ -3,23 +3,24 @@ import ./band
 import ./choreography { Score, curtain_up }
 import ./game
 import ./music
+import ./worksheet
 
 const milliseconds_a_beat = 620.0
 
 // This is none unless a performance is under way.
 pub var clock: F64? = none
 
-pub live score = Score { act: game.act, journeys: game.all_journeys }
+pub live score = Score { act: game.act, journeys: worksheet.all_journeys }
 pub live is_playing = @clock is not none
 
 // Between performances, the jugglers wait to begin, or hold their final pose if the act is solved.
-pub live time = @clock else if game.is_solved { @score.curtain_down() } else { curtain_up }
+pub live time = @clock else if worksheet.is_solved { @score.curtain_down() } else { curtain_up }
 
 pub action play() {
   restart if running
 
   Window.scroll_into_view("stage")
-  sounds = music.sounds_for(@score, game.is_solved)
+  sounds = music.sounds_for(@score, worksheet.is_solved)
   var beats = curtain_up
   @clock = beats
   var last_frame = await Window.next_frame()
@@ -53,10 +54,10 @@ var unsolved_act: Text? = none
 
 // Any change to the chart stops the show, and the change that solves it starts one.
 task follow_chart {
-  restart on game.bill, game.throws
+  restart on game.bill, worksheet.throws
 
   stop()
-  has_just_won = game.is_solved and @unsolved_act == game.bill.id()
-  @unsolved_act = if game.is_solved { none } else { game.bill.id() }
+  has_just_won = worksheet.is_solved and @unsolved_act == game.bill.id()
+  @unsolved_act = if worksheet.is_solved { none } else { game.bill.id() }
   if has_just_won and not Window.matches_media("(prefers-reduced-motion: reduce)") { play() }
 }

@@ -2,10 +2,13 @@
 // number the pointer is resting on.
 import browser
 import ./act { Flight, Throw }
+import ./cursor
+import ./edits
 import ./game
 import ./geometry { Point }
 import ./layout
 import ./props { Juggler }
+import ./worksheet
 
 // A press that's let go nearer than this to where it began is a tap, and only picks its circle.
 const shortest_drag_in_pixels = 16.0
@@ -19,14 +22,14 @@ var hovered: Throw? = none
 live aim: Flight? = if @drag is some(drag) {
   if drag.is_aiming { layout.flight_toward(game.act, drag.from, drag.at) } else { none }
 } else {
-  @hovered.map(throw => Flight { from: game.selected, throw })
+  @hovered.map(throw => Flight { from: cursor.selected, throw })
 }
 
-pub live flight: Flight? = if @aim is some(aim) and game.can_enter(aim) { aim } else { none }
+pub live flight: Flight? = if @aim is some(aim) and edits.can_enter(aim) { aim } else { none }
 
 // The circle or the number under the pointer may be removed, and then never hears it leave.
 task forget_sketch {
-  restart on game.bill, game.is_solved
+  restart on game.bill, worksheet.is_solved
 
   @drag = none
   @hovered = none
@@ -35,8 +38,8 @@ task forget_sketch {
 pub fn hover(throw: Throw?) { @hovered = throw }
 
 pub fn pick_up(from: Size, event: PointerEvent) {
-  if event.button != 0 or game.is_solved { return }
-  game.select(from)
+  if event.button != 0 or worksheet.is_solved { return }
+  cursor.select(from)
   @drag = Drag {
     from,
     pointer: event.id,
@@ -60,7 +63,7 @@ pub fn let_go(event: PointerEvent) {
 
   // A browser needn't report the last few pixels as a move.
   move(event)
-  if @flight is some(flight) { game.enter(flight) }
+  if @flight is some(flight) { edits.enter(flight) }
   cancel()
 }
 

@@ -8,12 +8,13 @@ import ./prop_art { PropShape }
 import ./props { Juggler }
 import ./scenery
 import ./show
+import ./worksheet
 
 pub view Stage() {
   live mood = show.score.mood(show.time)
 
   // A clean act pleases the jugglers, but the audience came for the one in the clues.
-  live is_ovation = @mood == :beaming and game.is_solved
+  live is_ovation = @mood == :beaming and worksheet.is_solved
 
   <section
     class="stage {game.bill.venue.name}"
@@ -83,7 +84,7 @@ view PlayButton() {
       "Stop"
     } else {
       <Icon name={icons.play}/>
-      if game.is_solved { "Watch the act" } else { "Rehearse" }
+      if worksheet.is_solved { "Watch the act" } else { "Rehearse" }
     }
   </button>
 }
