@@ -4,8 +4,8 @@ import ./act { Height, Throw }
 import ./cursor
 import ./edits
 import ./game
+import ./hint_button
 import ./layout { Direction }
-import ./prompter
 import ./show
 import ./sketch
 import ./worksheet
@@ -65,7 +65,7 @@ pub fn press(event: KeyEvent) {
     :erase => edits.erase()
     :move(direction) => cursor.move(direction)
     :follow => cursor.follow_throw()
-    :hint => prompter.ask(moves_focus: true)
+    :hint => hint_button.ask(:shortcut)
     :play => show.toggle()
     :undo => edits.undo()
     :redo => edits.redo()

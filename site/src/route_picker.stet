@@ -43,8 +43,6 @@ pub fn open(prop: Prop) {
   @opened = game.swaps.original(prop)
 }
 
-pub fn show_list() { Window.scroll_into_view("route-count") }
-
 fn close() {
   @opened = none
   @last_picked = none
@@ -53,7 +51,7 @@ fn close() {
 pub fn toggle(prop: Prop) {
   if @open_prop == prop { return close() }
   open(prop)
-  show_list()
+  Window.scroll_into_view("route-count")
 }
 
 // Picking it again rubs it out. A long chart scrolls to show as much of it as it can.
