@@ -1,7 +1,6 @@
 .scroller { overflow: auto hidden; overscroll-behavior-x: contain; scroll-padding-inline: 90px 60px }
 
 .sheet {
-  --chart-height: 264px;
   display: grid;
   grid-template: ". beats" auto "names board" var(--chart-height) / 48px 1fr;
   min-width: calc(var(--columns) * 50px + 56px);
@@ -27,6 +26,7 @@
 .name-ida { top: 32%; color: var(--velvet) }
 .name-otto { top: 68%; color: #1f6274 }
 
+/* If this row's height changes, or the padding above it, so must --beats-height in app.css. */
 .beats { grid-area: beats; display: flex; border-bottom: 1px solid var(--rule) }
 .beats span { flex: 1 1 0; min-width: 0; padding-bottom: 3px; text-align: center; line-height: 1.1 }
 .beats b { display: block; font: 700 0.95rem var(--font-heading) }
@@ -44,15 +44,7 @@
   font: italic 700 0.8rem var(--font-heading);
 }
 
-@media (min-height: 960px) and (min-width: 1051px) {
-  .sheet { --chart-height: 320px }
-}
-
-@media (max-height: 740px) {
-  .sheet { --chart-height: 220px }
-}
-
 @media (max-width: 600px) {
-  .sheet { --chart-height: 204px; padding-top: 4px }
+  .sheet { padding-top: 4px }
   .beats b { display: inline; margin-right: 3px }
 }

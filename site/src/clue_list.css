@@ -1,7 +1,6 @@
 .props { display: grid; grid-template-columns: repeat(auto-fill, minmax(min(300px, 100%), 1fr)); gap: 2px }
 
 article {
-  --covered: 0px;
   display: grid;
   grid-template: auto 1fr / 36px 1fr auto;
   column-gap: 10px;
@@ -34,21 +33,4 @@ li { display: flex; align-items: start; gap: 5px; margin: 0; padding: 1px 0; fon
   color: inherit;
   font-size: 0.75rem;
   white-space: nowrap;
-}
-
-/* Here the chart sticks to the bottom of the window, and covers up to this much with the pencil on. */
-@media (max-width: 1050px) and (min-height: 640px) {
-  article { --covered: 460px }
-}
-
-@media (max-width: 860px) and (min-height: 640px) {
-  article { --covered: 520px }
-}
-
-@media (max-width: 860px) and (min-height: 640px) and (max-height: 740px) {
-  article { --covered: 476px }
-}
-
-@media (max-width: 600px) and (min-height: 640px) {
-  article { --covered: 435px }
 }

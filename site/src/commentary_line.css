@@ -1,9 +1,8 @@
 .commentary {
-  --least-height: 42px;
   display: flex;
   align-items: center;
   gap: 10px;
-  min-height: var(--least-height);
+  min-height: var(--commentary-height);
   padding: 3px 14px;
   border-block: 1px solid var(--rule);
   background: var(--paper-shade);
@@ -15,5 +14,5 @@
 .triumph-remark { background: #dcedc4; color: #25500f; font-weight: 600 }
 
 @media (max-width: 860px) {
-  .commentary { --least-height: 54px; padding-inline: 10px; font-size: 0.82rem }
+  .commentary { padding-inline: 10px; font-size: 0.82rem }
 }

@@ -1,7 +1,7 @@
 .stage {
   grid-area: stage;
   position: relative;
-  height: clamp(190px, 100dvh - 492px - var(--prop-row), 460px);
+  height: var(--stage-height);
   overflow: hidden;
   border-radius: 12px;
   box-shadow: 0 0 0 1px #d9a44166;
@@ -21,25 +21,7 @@
 .stage-buttons button { border: 0; background: var(--gold); color: var(--ink); font-weight: 600 }
 .stage-buttons button:hover { background: #ffd978 }
 
-@media (max-width: 1050px) {
-  .stage { height: 260px }
-}
-
-/* The chart sticks to the bottom of such a window, so the stage takes only the room above it. */
-@media (min-width: 861px) and (max-width: 1050px) and (min-height: 640px) {
-  .stage { height: min(260px, 100dvh - 430px - var(--prop-row)) }
-}
-
-@media (min-width: 601px) and (max-width: 860px) and (min-height: 640px) {
-  .stage { height: clamp(160px - var(--prop-row), 100dvh - 525px - var(--prop-row), 260px) }
-}
-
 @media (max-width: 600px) {
-  .stage { height: 190px }
   .stage-buttons { top: 8px; right: 8px; bottom: auto }
   .stage-buttons button { min-height: 32px; padding: 0 8px; font-size: 0.8rem }
-}
-
-@media (max-width: 600px) and (min-height: 640px) {
-  .stage { height: min(190px, 100dvh - 450px - var(--prop-row)) }
 }
