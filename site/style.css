@@ -7,6 +7,9 @@
   --ink: #2c1d2b;
   --paper: #fbf3df;
   --paper-shade: #f1e4c6;
+  --ivory: #fffdf6;
+  --limelight: #ffe28a;
+  --pale-limelight: #fff2c4;
   --rule: #dccba6;
   --faded: #6f6050;
   --graphite: #45434f;

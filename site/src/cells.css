@@ -1,8 +1,8 @@
-.cell { --fill: #fffdf6; position: absolute; width: 42px; height: 42px; translate: -50% -50% }
+.cell { position: absolute; width: 42px; height: 42px; translate: -50% -50% }
 
 .hand, .keeper, .rest { display: grid; place-items: center; width: 100%; height: 100%; padding: 0 }
 
-.hand, .keeper { border: 2.5px solid var(--prop); background: #fffdf6 }
+.hand, .keeper { border: 2.5px solid var(--prop); background: var(--ivory) }
 .hand { border-radius: 50%; color: var(--ink); font: 700 1.2rem/1 var(--font-heading); cursor: pointer; touch-action: pinch-zoom }
 .keeper { padding: 3px; border-radius: 10px }
 
@@ -23,44 +23,6 @@
 
 .carried.otto { top: auto; bottom: -11px }
 
-/* A circle with many strikes grows, and they hide its border where they still spill over. */
-.strikes {
-  position: absolute;
-  inset: 0 -2px;
-  display: flex;
-  flex-wrap: wrap;
-  place-content: center;
-  gap: 0 3.5px;
-  color: var(--ink);
-  font: 700 12px/12px var(--font-heading);
-  pointer-events: none;
-}
-
-.strikes s { position: relative; isolation: isolate; background: var(--fill); box-shadow: 0 0 0 1px var(--fill); text-decoration: none }
-.strikes:not(:has(s:nth-child(5))) { --reach: 10px; --weight: 0.9; column-gap: 5px; font-size: 14px; line-height: 13px }
-.strikes s:only-child { --reach: 15px; --weight: 1.1; font-size: 19px; line-height: 15px }
-.hand:has(+ .strikes s:nth-child(5)) { scale: 1.17 }
-
-/* The stroke runs well past the number, and behind it, to keep it legible. It slopes down, since a
-   rising one hides in the spine of a 2. */
-.strikes s::after {
-  content: "";
-  position: absolute;
-  inset: 50% calc(50% - var(--reach, 8px)) auto;
-  z-index: -1;
-  border-top: 2px solid #cf4520;
-  translate: 0 -50%;
-  rotate: 40deg;
-  scale: 1 var(--weight, 0.7);
-}
-
-/* The strikes and the two kinds of prop make room for each other. */
-.strikes ~ .carried { --away: 13px; translate: 0 calc(-1 * var(--away)) }
-.strikes ~ .carried.otto { translate: 0 var(--away) }
-.strikes:has(s:nth-child(5)) ~ .carried { --away: 19px }
-.strikes:has(~ .pencilled.ida) { inset-block: -4px 10px }
-.strikes:has(~ .pencilled.otto) { inset-block: 10px -4px }
-
 /* A pencilled prop is on a slip of paper between the rows, clear of the one that the throws bring. */
 .pencilled {
   position: absolute;
@@ -77,24 +39,13 @@
 
 .pencilled.otto { top: -16px; bottom: auto }
 
-.aimed-at > :first-child { scale: 1.14; background: #fff2c4 }
+.aimed-at > :first-child { scale: 1.14; background: var(--pale-limelight) }
 button.keeper { cursor: pointer }
-.hand:hover, button.keeper:hover { background: #fff2c4 }
-.hand:hover + .strikes, .aimed-at .strikes { --fill: #fff2c4 }
-.hand[aria-current="true"] + .strikes { --fill: #ffe28a }
-.hand[aria-current="true"], button.keeper[aria-current="true"] { background: #ffe28a; box-shadow: 0 0 0 2px var(--paper), 0 0 0 5px var(--ink) }
+.hand:hover, button.keeper:hover { background: var(--pale-limelight) }
+.hand[aria-current="true"], button.keeper[aria-current="true"] { background: var(--limelight); box-shadow: 0 0 0 2px var(--paper), 0 0 0 5px var(--ink) }
 [aria-current="true"]:focus-visible { outline: none }
 .hand.collides { border-color: var(--alarm); background: var(--alarm); color: #fff }
 .hand.falls { border-color: var(--alarm); color: var(--alarm) }
-
-/* High contrast would put a patch behind each strike's number, over its stroke. The look leaves the
-   picked circle its ordinary colors, so its strikes keep theirs. The stroke goes in front of all but the
-   smallest numbers. */
-@media (forced-colors: active) {
-  .strikes { forced-color-adjust: none }
-  .hand:not([aria-current="true"]) + .strikes { --fill: ButtonFace; color: ButtonText }
-  .strikes:not(:has(s:nth-child(5))) s::after { z-index: 1 }
-}
 
 /* A burst behind the hand where two things meet. */
 .crowded::before {
@@ -126,4 +77,57 @@ button.keeper { cursor: pointer }
 
 @keyframes beckon {
   to { scale: 1.18 }
+}
+
+/* The rest is for strikes. Each number is on a patch of its circle's color, which hides the border where
+   they spill over. */
+.strikes {
+  --fill: var(--ivory);
+  position: absolute;
+  inset: 0 -2px;
+  display: flex;
+  flex-wrap: wrap;
+  place-content: center;
+  gap: 0 3.5px;
+  color: var(--ink);
+  font: 700 12px/12px var(--font-heading);
+  pointer-events: none;
+}
+
+.hand:hover + .strikes, .aimed-at .strikes { --fill: var(--pale-limelight) }
+.hand[aria-current="true"] + .strikes { --fill: var(--limelight) }
+.strikes s { position: relative; isolation: isolate; background: var(--fill); box-shadow: 0 0 0 1px var(--fill); text-decoration: none }
+
+/* Fewer strikes are larger, and a circle with many grows. */
+.strikes:not(.many) { --reach: 10px; --weight: 0.9; column-gap: 5px; font-size: 14px; line-height: 13px }
+.strikes s:only-child { --reach: 15px; --weight: 1.1; font-size: 19px; line-height: 15px }
+.hand:has(+ .strikes.many) { scale: 1.17 }
+
+/* The stroke runs well past the number, and behind it, to keep it legible. It slopes down, since a
+   rising one hides in the spine of a 2. */
+.strikes s::after {
+  content: "";
+  position: absolute;
+  inset: 50% calc(50% - var(--reach, 8px)) auto;
+  z-index: -1;
+  border-top: 2px solid #cf4520;
+  translate: 0 -50%;
+  rotate: 40deg;
+  scale: 1 var(--weight, 0.7);
+}
+
+/* The strikes and the two kinds of prop make room for each other. */
+.strikes ~ .carried { --away: 13px; translate: 0 calc(-1 * var(--away)) }
+.strikes ~ .carried.otto { translate: 0 var(--away) }
+.strikes.many ~ .carried { --away: 19px }
+.strikes:has(~ .pencilled.ida) { inset-block: -4px 10px }
+.strikes:has(~ .pencilled.otto) { inset-block: 10px -4px }
+
+/* High contrast would put a patch behind each strike's number, over its stroke. The look leaves the
+   picked circle its ordinary colors, so its strikes keep theirs. The stroke goes in front of all but the
+   smallest numbers. */
+@media (forced-colors: active) {
+  .strikes { forced-color-adjust: none }
+  .hand:not([aria-current="true"]) + .strikes { --fill: ButtonFace; color: ButtonText }
+  .strikes:not(.many) s::after { z-index: 1 }
 }

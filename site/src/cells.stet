@@ -12,6 +12,9 @@ import ./sketch
 import ./wording
 import ./worksheet
 
+// This many are drawn small, in a circle that has grown.
+const many_strikes = 5
+
 pub view Cell(hand: Hand) {
   live center = layout.center(game.act, hand)
   live prop = journeys.prop_in(worksheet.all_journeys, hand)
@@ -61,7 +64,7 @@ view ThrowingHand(hand: Hand, prop: Prop?) {
     {@written else ""}
   </HandButton>
   if not @strikes.is_empty() {
-    <span class="strikes" aria-hidden="true">
+    <span class="strikes" class.many={@strikes.size >= many_strikes} aria-hidden="true">
       for strike in @strikes { <s>{strike}</s> }
     </span>
   }

@@ -10,13 +10,25 @@ article {
 }
 
 /* The prop that's in the selected cell. */
-.in-hand { background: #fffdf6; box-shadow: inset 0 0 0 1.5px var(--prop) }
+.in-hand { background: var(--ivory); box-shadow: inset 0 0 0 1.5px var(--prop) }
 
 .portrait { grid-area: 1 / 1 / 3; width: 36px; height: 36px }
 h3 { margin: 0; font: 700 1rem/1.3 var(--font-heading) }
 h3 small { color: var(--faded); font: italic 0.82rem var(--font-heading) }
 ul { grid-column: 2 / -1; margin: 0; padding: 0; list-style: none }
 li { display: flex; align-items: start; gap: 5px; margin: 0; padding: 1px 0; font-size: 0.9rem; line-height: 1.35 }
+
+/* Routes and Swap. When Tab comes to one, the page scrolls it clear of the desk. */
+article :global(.prop-button) {
+  min-height: 24px;
+  height: 24px;
+  background: var(--ivory);
+  box-shadow: 0 0 0 1px #0002;
+  font-size: 0.8rem;
+  scroll-margin-block: 10px calc(var(--covered) + 10px);
+}
+
+article :global(.prop-button[aria-expanded="true"]) { background: var(--ink); color: var(--paper) }
 
 .sentence { text-wrap: pretty }
 .mark { flex: none; display: grid; place-items: center; height: 1.35em; color: #9b8b74 }

@@ -9,12 +9,12 @@
   padding: 0;
   border: 1.5px solid #a8977c;
   border-radius: 50%;
-  background: #fffdf6;
+  background: var(--ivory);
   color: var(--ink);
   font: 700 1.1rem var(--font-heading);
 }
 
-.number-row button:hover { background: #ffe28a }
+.number-row button:hover { background: var(--limelight) }
 .pad:not(.pencilling) .number-row [aria-pressed="true"] { border-color: var(--ink); background: var(--ink); color: var(--paper) }
 .pencilling .number-row button { border-color: var(--graphite); border-style: dashed; color: var(--graphite) }
 
@@ -35,11 +35,11 @@
   padding: 4px;
   border: 1.5px dashed var(--graphite);
   border-radius: 6px;
-  background: #fffdf6;
+  background: var(--ivory);
 }
 
-.prop-row button:hover { background: #ffe28a }
-.prop-row button[aria-pressed="true"] { border: 2.5px solid var(--ink); padding: 3px; background: #ffe28a }
+.prop-row button:hover { background: var(--limelight) }
+.prop-row button[aria-pressed="true"] { border: 2.5px solid var(--ink); padding: 3px; background: var(--limelight) }
 .curtain-call { flex: 1; display: flex; align-items: center; justify-content: space-between; gap: 8px; min-height: var(--keys-height) }
 .curtain-call p { margin: 0; color: var(--faded); font: italic 1rem/1.2 var(--font-heading) }
 .curtain-call button { flex: none }

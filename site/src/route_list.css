@@ -1,9 +1,7 @@
-.routes { --tallest: min(154px, 100dvh - var(--covered) - 70px) }
-.opener { scroll-margin-block: 10px calc(var(--covered) + 10px) }
-.opener { grid-area: 1 / 3; align-self: start; min-height: 24px; height: 24px; margin-block: -3px; padding: 0 8px; background: #fffdf6; box-shadow: 0 0 0 1px #0002; font-size: 0.8rem }
-.opener[aria-expanded="true"] { background: var(--ink); color: var(--paper) }
+.opener { grid-area: 1 / 3; align-self: start; margin-block: -3px; padding: 0 8px }
 
 .routes {
+  --tallest: min(154px, 100dvh - var(--covered) - 70px);
   grid-column: 1 / -1;
   margin-top: 4px;
   padding: 6px 4px 4px;
@@ -26,11 +24,11 @@ p { scroll-margin-block: 16px calc(var(--covered) + var(--tallest) + 14px); marg
   padding: 0 7px;
   border: 1px solid #a8977c;
   border-radius: 15px;
-  background: #fffdf6;
+  background: var(--ivory);
   color: var(--ink);
   font: 700 0.9rem var(--font-heading);
   word-spacing: 0.08em;
 }
 
-.choices button:hover { background: #ffe28a }
+.choices button:hover { background: var(--limelight) }
 .choices button[aria-pressed="true"] { border-color: var(--ink); background: var(--ink); color: var(--paper) }

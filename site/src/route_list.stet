@@ -5,7 +5,7 @@ import ./wording
 
 pub view RoutesButton(prop: Prop) {
   <button
-    class="small opener"
+    class="small prop-button opener"
     aria-label="Routes for the {prop.name}"
     aria-expanded={route_picker.open_prop == prop}
     on.click={route_picker.toggle(prop)}

@@ -10,7 +10,7 @@ pub view SwapMenu(thrown: Prop) {
   // An open menu takes the letters, numbers and arrows, but would let Backspace erase a throw.
   <div class="swap" on.keydown={if not @is_on_button { event.stop_propagation() }}>
     <menus.Menu
-      class="small"
+      class="small prop-button"
       aria-label="Swap the {thrown.name}"
       popup_label="Swap the {thrown.name} for"
       on.focus={@is_on_button = true}
