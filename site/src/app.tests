@@ -70,6 +70,15 @@ test "the right chart wins, and can't then be spoiled" {
   expect tab.is_disabled("Erase")
 }
 
+test "the steps in README.md solve the first act" {
+  tab = open_tab("/?act=street-1")
+  for (hand, number) in [(5, "1p"), (1, "2p"), (0, "1p"), (4, "2"), (3, "3"), (6, "2")] {
+    put(tab, hand, css(".numbers button", text: number))
+  }
+
+  expect remark(tab).starts_with("Bravo!")
+}
+
 test "a chart that can be juggled but breaks a clue doesn't win" {
   tab = open_tab("/")
   put(tab, 0, "Throw 2")
