@@ -150,8 +150,9 @@ each kind of clue counts (`Kind.includes`), and which hands throw and catch (`Ac
   That it finishes, without running out of stack or memory, is only tested.
 - **In a chart that obeys the rules, props never meet, vanish or come from nowhere** (`routes.stet`). In
   any chart, both throws of a collision count as colliding, and no others do (`chart.stet`).
-- **Each prop follows the written throws,** up to the first that goes wrong. It's placed only in hands that
-  its throws lead to, and in all of those while the chart can still be finished (`journeys.stet`).
+- **Each prop follows the written throws,** up to the first that goes wrong. If a throw hits it as it enters,
+  it goes no further. It's placed only in hands that its throws lead to, and in all of those while the chart
+  can still be finished (`journeys.stet`).
 - **A ticked clue is true, and a crossed one is false,** however the blanks are filled in. A clue is never
   crossed while its prop's throws are right, or ticked unless they're all caught, and it has a mark once its
   prop is safely in the finale. Its count never takes a drop for a catch (`ticks.stet`). How early a cross
